@@ -109,3 +109,6 @@ fn first_repeat(names: [Text]) -> Text? {
 
   none
 }
+
+// The awards that a student can choose from at one time, and what limits them.
+pub data Offer { need: Amount, costs: List<Cost>, awards: List<Award> }

@@ -1,0 +1,95 @@
+// A package of aid, and the rules that it has to follow. Nothing here depends on how one is found.
+import ./terms { Amount, Award, Offer, Usd }
+
+pub data Payment { award: Text, category: Text, amount: Amount }
+pub data Package { payments: List<Payment> }
+
+pub fn Package.total(self) -> Usd { @payments.sum(payment => payment.amount) }
+
+pub fn Package.paid_by(self, award: Str) -> Usd {
+  @payments.sum(payment => if payment.award == award { payment.amount } else { 0 })
+}
+
+pub fn Package.paid_toward(self, category: Str) -> Usd {
+  @payments.sum(payment => if payment.category == category { payment.amount } else { 0 })
+}
+
+// A mandatory award is taken even if it's reduced to nothing, so its exclusions still apply.
+pub fn Package.takes(self, award: Award) -> Bool { award.mandatory or @paid_by(award.name) > 0 }
+
+// The rules in the spec's words, for claims. They use none of the helpers that the search does.
+pub spec fn follows_rules(package: Package, offer: Offer) -> Bool {
+  package.payments.sum(payment => payment.amount) <= offer.need
+    and pays_no_cost_twice(package, offer)
+    and pays_only_eligible_costs(package, offer)
+    and keeps_to_amounts(package, offer)
+    and keeps_to_exclusions(package, offer)
+}
+
+pub spec fn share_of(package: Package, award: Str) -> Usd {
+  package.payments.sum(payment => if payment.award == award { payment.amount } else { 0 })
+}
+
+spec fn is_taken(package: Package, award: Award) -> Bool {
+  award.mandatory or share_of(package, award.name) > 0
+}
+
+spec fn pays_no_cost_twice(package: Package, offer: Offer) -> Bool {
+  every cost in offer.costs {
+    package.payments.sum(payment => if payment.category == cost.category {
+      payment.amount
+    } else {
+      0
+    }) <= cost.amount
+  }
+}
+
+spec fn pays_only_eligible_costs(package: Package, offer: Offer) -> Bool {
+  every payment in package.payments {
+    (any cost in offer.costs { cost.category == payment.category }) and any award in offer.awards {
+      award.name == payment.award
+        and if award.pays_for is some(categories) { categories.has(payment.category) }
+    }
+  }
+}
+
+spec fn keeps_to_amounts(package: Package, offer: Offer) -> Bool {
+  every award in offer.awards {
+    paid = share_of(package, award.name)
+    paid <= award.amount
+      and if is_taken(package, award) {
+        if award.reducible { paid >= award.minimum } else { paid == award.amount }
+      }
+  }
+}
+
+spec fn keeps_to_exclusions(package: Package, offer: Offer) -> Bool {
+  every award in offer.awards {
+    every other in offer.awards {
+      if award.excludes.has(other.name) {
+        not (is_taken(package, award) and is_taken(package, other))
+      }
+    }
+  }
+}
+
+// Checks a package against every rule, however it was made.
+pub fn Package.is_permitted(self, offer: Offer) -> Bool {
+  claim result == follows_rules(self, offer)
+
+  @total() <= offer.need
+    and offer.costs.all(cost => @paid_toward(cost.category) <= cost.amount)
+    and @payments.all(payment => payment.is_eligible(offer))
+    and offer.awards.all(award => @keeps_terms_of(award, offer))
+}
+
+fn Payment.is_eligible(self, offer: Offer) -> Bool {
+  offer.costs.any(cost => cost.category == @category)
+    and offer.awards.any(award => award.name == @award and award.may_pay(@category))
+}
+
+fn Package.keeps_terms_of(self, award: Award, offer: Offer) -> Bool {
+  if not @takes(award) { return true }
+  award.least() <= @paid_by(award.name) <= award.amount
+    and not offer.awards.any(other => award.excludes.has(other.name) and @takes(other))
+}
