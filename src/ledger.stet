@@ -1,0 +1,118 @@
+// Decides which payer pays which cost. It's a maximum flow that's built up one payer at a time: to
+// make room for a payer, others are moved to different costs, but their totals never go down.
+import ./packages { Package, Payment }
+import ./terms { Amount, Award, Offer, Usd }
+
+// Payers and costs are known by their positions.
+pub type Ledger {
+  eligible: [List<Size>],  // The costs that each payer may pay.
+  need_left: Usd,
+  unpaid: List<Usd>,  // What's left of each cost.
+  paid: List<Usd>,    // What each payer pays toward each cost, with a row for each payer.
+}
+
+// One link of a chain of moves: `payer` pays more of `cost`. Unless it's the first link, the payer
+// pays that much less of the cost in the link at `previous`.
+data Move { payer: Size, cost: Size, previous: Size? }
+
+pub fn eligible_costs(offer: Offer, award: Award) -> List<Size> {
+  var eligible = List<Size>()
+  for at, cost in offer.costs {
+    if award.may_pay(cost.category) { eligible.push(at) }
+  }
+
+  eligible
+}
+
+pub fn Ledger.new(offer: Offer, need: Amount, eligible: [List<Size>]) -> Ledger {
+  Ledger {
+    eligible,
+    need_left: need,
+    unpaid: offer.costs.map(cost => cost.amount),
+    paid: List.filled(eligible.size * offer.costs.size, Usd.units(0)),
+  }
+}
+
+// Has the payer pay as much more as there's room for, up to `wanted`, and returns how much that is.
+pub fn Ledger.pay(edit self, payer: Size, wanted: Usd) -> Usd {
+  limit = min(wanted, @need_left)
+  var left = limit
+  while left > 0 {
+    moves = @find_room(payer) else break
+    left -= @make_moves(moves, left)
+  }
+
+  @need_left -= limit - left
+  limit - left
+}
+
+fn Ledger.cell(self, payer: Size, cost: Size) -> Int { payer * @unpaid.size + cost }
+
+// Searches breadth first for a cost that isn't fully paid. The last move is the one that reaches
+// it.
+fn Ledger.find_room(self, payer: Size) -> List<Move>? {
+  var moves = List<Move>(), is_reached = List.filled(@unpaid.size, false)
+  for cost in @eligible[payer] {
+    is_reached[cost] = true
+    moves.push(Move { payer, cost, previous: none })
+    if @unpaid[cost] > 0 { return moves }
+  }
+
+  var next: Size = 0
+  while next < moves.size {
+    full_cost = moves[next].cost
+    for other, costs in @eligible {
+      if @paid[@cell(other, full_cost)] == 0 { continue }
+      for cost in costs {
+        if is_reached[cost] { continue }
+        is_reached[cost] = true
+        moves.push(Move { payer: other, cost, previous: next })
+        if @unpaid[cost] > 0 { return moves }
+      }
+    }
+
+    next += 1
+  }
+
+  none
+}
+
+// Shifts as much as possible, up to `limit`, along the chain that ends with the last move.
+fn Ledger.make_moves(edit self, moves: [Move], limit: Usd) -> Usd {
+  last = moves[moves.size - 1]
+  var amount = min(limit, @unpaid[last.cost]), move = last
+  while move.previous is some(previous) {
+    amount = min(amount, @paid[@cell(move.payer, moves[previous].cost)])
+    move = moves[previous]
+  }
+
+  @unpaid[last.cost] -= amount
+  move = last
+  loop {
+    @paid[@cell(move.payer, move.cost)] += amount
+    previous = move.previous else return amount
+    @paid[@cell(move.payer, moves[previous].cost)] -= amount
+    move = moves[previous]
+  }
+}
+
+// Shows which costs the awards pay, given an amount for each. The amounts have to fit together.
+pub fn allocate(offer: Offer, amounts: [Usd]) -> Package {
+  eligible = offer.awards.map(award => eligible_costs(offer, award))
+  var ledger = Ledger(offer, offer.need, eligible)
+  for payer, amount in amounts {
+    if ledger.pay(payer, amount) < amount { panic("the amounts don't fit the costs and the need") }
+  }
+
+  var payments = List<Payment>()
+  for payer, award in offer.awards {
+    for at, cost in offer.costs {
+      amount = ledger.paid[ledger.cell(payer, at)]
+      if amount > 0 {
+        payments.push(Payment { award: award.name, category: cost.category, amount })
+      }
+    }
+  }
+
+  Package { payments }
+}
