@@ -1,0 +1,95 @@
+// Random offers, and a slow model that's written from the spec and calls none of the library's
+// code.
+import random
+import ./terms { Award, Cost, Offer, Usd }
+
+// Amounts are small multiples of `step` cents, so that ties and exact fits are common.
+pub fn random_offer(edit rng: random.Rng, award_count: Int, steps: Int, step: Int = 1) -> Offer {
+  var costs = List<Cost>(), awards = List<Award>()
+  for at in 0..1 + rng.below(3) {
+    costs.push(Cost { category: "cost {at}", amount: Usd.units(rng.below(2 * steps * step)) })
+  }
+
+  for at in 0..award_count {
+    var award = Award { name: "award {at}", amount: Usd.units(rng.below(steps + 1) * step) }
+    award.mandatory = rng.below(7) == 0
+    award.reducible = rng.below(3) == 0
+    if award.reducible and rng.below(2) == 0 {
+      award.minimum = Usd.units(rng.below(award.amount.units + 1))
+    }
+
+    categories = costs.map(cost => cost.category).filter(_ => rng.below(2) == 0)
+    if not categories.is_empty() { award.pays_for = categories }
+    for other in 0..award_count {
+      if other != at and rng.below(2 * award_count) == 0 { award.excludes.push("award {other}") }
+    }
+
+    awards.push(award)
+  }
+
+  Offer { need: Usd.units(rng.below(4 * steps * step)), costs, awards }
+}
+
+// Every permitted way to give each award an amount, in cents.
+pub fn permitted_amounts(offer: Offer) -> List<List<Int>> {
+  var ways: List<List<Int>> = [[]]
+  for award in offer.awards {
+    var longer = List<List<Int>>()
+    for way in ways {
+      for cents in 0..=award.amount.units {
+        if may_be_paid(award, cents) { longer.push(way + [cents]) }
+      }
+    }
+
+    ways = longer
+  }
+
+  ways.filter(way => fits(offer, way) and not has_conflict(offer, way))
+}
+
+fn may_be_paid(award: Award, cents: Int) -> Bool {
+  if cents == 0 and not award.mandatory { return true }
+  if award.reducible { cents >= award.minimum.units } else { cents == award.amount.units }
+}
+
+pub fn has_conflict(offer: Offer, cents: [Int]) -> Bool {
+  var taken = List<Award>()
+  for at, award in offer.awards {
+    if award.mandatory or cents[at] > 0 { taken.push(award) }
+  }
+
+  taken.any(award => taken.any(other => award.excludes.has(other.name)))
+}
+
+pub fn fits(offer: Offer, cents: [Int]) -> Bool { most_payable(offer, cents) == cents.sum() }
+
+// The most that awards of these sizes can pay. For any set of costs, that's at most those costs
+// plus the awards that may pay some other cost, and the lowest such limit can be reached.
+pub fn most_payable(offer: Offer, cents: [Int]) -> Int {
+  var most = offer.need.units
+  for set in 0..1 << offer.costs.size {
+    var limit = 0, others = List<Str>()
+    for at, cost in offer.costs {
+      if (set >> at) % 2 == 1 { limit += cost.amount.units } else { others.push(cost.category) }
+    }
+
+    for at, award in offer.awards {
+      if others.any(other => award.pays_for.map(names => names.has(other)) else true) {
+        limit += cents[at]
+      }
+    }
+
+    most = min(most, limit)
+  }
+
+  most
+}
+
+pub fn mandatory_cents(offer: Offer, cents: [Int]) -> Int {
+  var sum = 0
+  for at, award in offer.awards {
+    if award.mandatory { sum += cents[at] }
+  }
+
+  sum
+}

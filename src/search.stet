@@ -1,0 +1,128 @@
+// Chooses an amount for each award, by branch and bound. The search is exact, since an approximate
+// one could do worse when it's offered one more award.
+import ./ledger { Ledger, eligible_costs }
+import ./terms { Offer, Usd }
+
+// Of two packages, the better has more aid in total, and then more from mandatory awards.
+data Score { total: Usd, mandatory: Usd }
+
+Score is Ordered
+
+data Candidate { amounts: List<Usd>, score: Score }
+type Choice = open | taken | dropped
+
+// Awards are known by their positions in the offer.
+type Search {
+  offer: read Offer,
+  eligible: List<List<Size>>,  // The costs that each award may pay.
+  rivals: List<List<Size>>,    // The awards that each can't be combined with.
+}
+
+// Returns the amounts of the best permitted package, or none if the mandatory awards allow none.
+pub fn best_amounts(offer: Offer) -> List<Usd>? {
+  search = Search(offer)
+  var best: Candidate? = none, pending: List<List<Choice>> = [try search.first_choices()]
+  while pending.pop() is some(choices) {
+    relaxed = search.relax(choices) else continue
+    if best is some(found) and relaxed.score <= found.score { continue }
+    if search.keeps_terms(relaxed.amounts) {
+      best = relaxed
+      continue
+    }
+
+    award = choices.find(:open) else panic("only an open award can break its terms")
+    pending.push(without(choices, award))
+    pending.push(search.taking(choices, award))
+  }
+
+  (try best).amounts
+}
+
+fn Search.new(offer: Offer) -> Search {
+  Search {
+    offer,
+    eligible: offer.awards.map(award => eligible_costs(offer, award)),
+    rivals: offer.awards.map(
+      award => positions(offer.awards, other => award.conflicts_with(other))
+    ),
+  }
+}
+
+fn positions<T>(items: [T], is_wanted: fn(T) -> Bool) -> List<Size> {
+  var found = List<Size>()
+  for at, item in items {
+    if is_wanted(item) { found.push(at) }
+  }
+
+  found
+}
+
+// Takes the mandatory awards, and those that can't be in the way because they can shrink to nothing
+// and exclude nothing. Returns none if one mandatory award excludes another.
+fn Search.first_choices(self) -> List<Choice>? {
+  var choices = List.filled(@offer.awards.size, Choice.open)
+  for at, award in @offer.awards {
+    if award.mandatory or (award.least() == 0 and @rivals[at].is_empty()) {
+      if choices[at] == :dropped { return none }
+      choices = @taking(choices, at)
+    }
+  }
+
+  choices
+}
+
+fn Search.taking(self, take choices: List<Choice>, award: Size) -> List<Choice> {
+  choices[award] = :taken
+  for rival in @rivals[award] { choices[rival] = :dropped }
+  choices
+}
+
+fn without(take choices: List<Choice>, award: Size) -> List<Choice> {
+  choices[award] = :dropped
+  choices
+}
+
+// Finds the best amounts as if every open award could be reduced freely and excluded nothing, so no
+// package with these choices scores higher. Returns none if the taken awards don't fit.
+//
+// A ledger never takes back what it has given, and reaches the same total in any order. So paying
+// in order of preference gives the best score.
+fn Search.relax(self, choices: [Choice]) -> Candidate? {
+  var ledger = Ledger(@offer, @offer.need, @eligible)
+  var amounts = List.filled(choices.size, Usd.units(0))
+  for at, award in @offer.awards {
+    if choices[at] != :taken { continue }
+    amounts[at] = ledger.pay(at, award.least())
+    if amounts[at] < award.least() { return none }
+  }
+
+  for is_mandatory in [true, false] {
+    for at, award in @offer.awards {
+      if award.mandatory != is_mandatory or choices[at] == :dropped { continue }
+      amounts[at] += ledger.pay(at, award.amount - amounts[at])
+    }
+  }
+
+  Candidate { score: @score(amounts), amounts }
+}
+
+fn Search.score(self, amounts: [Usd]) -> Score {
+  var score = Score { total: 0, mandatory: 0 }
+  for at, amount in amounts {
+    score.total += amount
+    if @offer.awards[at].mandatory { score.mandatory += amount }
+  }
+
+  score
+}
+
+// Whether relaxed amounts happen to keep the terms that were relaxed.
+fn Search.keeps_terms(self, amounts: [Usd]) -> Bool {
+  for at, amount in amounts {
+    if amount == 0 { continue }
+    if amount < @offer.awards[at].least() { return false }
+    if @rivals[at].any(rival => amounts[rival] > 0) { return false }
+  }
+
+  true
+}

@@ -1,0 +1,58 @@
+import random
+import ./model
+import ./terms { Award, Cost }
+
+fn best_for(need: Usd, awards: List<Award>) -> List<Usd>? {
+  best_amounts(Offer { need, costs: [Cost { category: "tuition", amount: 10_000 }], awards })
+}
+
+const big = Award { name: "Big", amount: 6000 }
+const small = Award { name: "Small", amount: 4000 }
+const other = Award { name: "Other", amount: 3500 }
+
+test "two smaller whole awards beat the largest one" {
+  expect best_for(8000, [big, small, other]) == [0, 4000, 3500]
+  expect best_for(10_000, [Award { ..big, excludes: ["Small", "Other"] }, small, other])
+    == [0, 4000, 3500]
+}
+
+test "a reducible award fills what's left, unless that's below its minimum" {
+  expect best_for(7000, [big, Award { ..small, reducible: true }]) == [6000, 1000]
+  expect best_for(7000, [big, Award { ..small, reducible: true, minimum: 1000.01 }]) == [6000, 0]
+}
+
+test "a mandatory award is taken even if that gives less, and is reduced last" {
+  expect best_for(8000, [big, Award { ..small, mandatory: true }]) == [0, 4000]
+  expect best_for(8000, [
+    Award { ..big, reducible: true },
+    Award { ..small, reducible: true, mandatory: true },
+  ]) == [4000, 4000]
+}
+
+test "there's no package if the mandatory awards clash or don't fit" {
+  state = Award { ..small, mandatory: true }
+  expect best_for(3999.99, [state]) is none
+  expect best_for(10_000, [state, Award { ..big, mandatory: true, excludes: ["Small"] }]) is none
+}
+
+test "no awards, or no need, gives an empty package" {
+  expect best_for(1000, []) == []
+  expect best_for(0, [big, Award { ..small, reducible: true }]) == [0, 0]
+}
+
+test "the amounts are the best of all that are permitted" (seed: u64) {
+  var rng = random.new(seed)
+  for award_count in 0..=6 {
+    offer = model.random_offer(edit rng, award_count, steps: 4)
+    ways = model.permitted_amounts(offer)
+    amounts = best_amounts(offer) else {
+      expect ways.is_empty()
+      continue
+    }
+
+    cents = amounts.map(amount => amount.units)
+    expect ways.has(cents)
+    expect ways.map(way => (way.sum(), model.mandatory_cents(offer, way))).max()
+      == (cents.sum(), model.mandatory_cents(offer, cents))
+  }
+}
