@@ -96,14 +96,27 @@ fn Ledger.make_moves(edit self, moves: [Move], limit: Usd) -> Usd {
   }
 }
 
-// Shows which costs the awards pay, given an amount for each. The amounts have to fit together.
-pub fn allocate(offer: Offer, amounts: [Usd]) -> Package {
-  eligible = offer.awards.map(award => eligible_costs(offer, award))
+fn Ledger.paying(offer: Offer, eligible: [List<Size>], amounts: [Usd]) -> Ledger {
   var ledger = Ledger(offer, offer.need, eligible)
   for payer, amount in amounts {
     if ledger.pay(payer, amount) < amount { panic("the amounts don't fit the costs and the need") }
   }
 
+  ledger
+}
+
+// How much `award` could pay on top of these amounts, if they're moved among costs to suit it.
+pub fn room_for(offer: Offer, amounts: [Usd], award: Award) -> Usd {
+  var eligible = offer.awards.map(other => eligible_costs(offer, other))
+  eligible.push(eligible_costs(offer, award))
+  var ledger = Ledger.paying(offer, eligible, amounts)
+  ledger.pay(offer.awards.size, award.amount)
+}
+
+// Shows which costs the awards pay, given an amount for each. The amounts have to fit together.
+pub fn allocate(offer: Offer, amounts: [Usd]) -> Package {
+  eligible = offer.awards.map(award => eligible_costs(offer, award))
+  ledger = Ledger.paying(offer, eligible, amounts)
   var payments = List<Payment>()
   for payer, award in offer.awards {
     for at, cost in offer.costs {

@@ -1,0 +1,83 @@
+// Says why an award pays less than its full amount, or why there's no package at all.
+import ./ledger
+import ./packages { Package }
+import ./terms { Award, Offer, Usd }
+
+// What stops an award from paying more while the others keep their amounts. If several things do,
+// this is the first in the order below.
+pub type Reason = excluded(Exclusion) | need(NeedLimit) | costs(CostLimit)
+
+// The awards in the package that it can't be combined with.
+pub data Exclusion { by: List<Text> }
+
+// Only `room` of the need is unmet. That's nothing, or less than the `least` that the award can
+// pay.
+pub data NeedLimit { room: Usd, least: Usd }
+
+// The same for the `categories` that the award may pay, which the `paid_by` awards are paying.
+pub data CostLimit { room: Usd, least: Usd, categories: List<Text>, paid_by: List<Text> }
+
+// An award that's reduced or left out.
+pub data Shortfall { award: Text, amount: Usd, paid: Usd, reason: Reason }
+
+// This mandatory award can't be paid beside the mandatory awards before it.
+pub data NoPackage { award: Text, reason: Reason }
+
+const cent: Usd = 0.01
+
+// The package has to have the best total, or an award might be short for no reason.
+pub fn shortfalls(offer: Offer, package: Package) -> List<Shortfall> {
+  amounts = offer.awards.map(award => package.paid_by(award.name))
+  var found = List<Shortfall>()
+  for at, award in offer.awards {
+    paid = amounts[at]
+    if paid == award.amount { continue }
+    smallest_raise = max(award.least() - paid, cent)
+    reason = obstacle(offer, package, amounts, award, smallest_raise)
+      else panic("no award can be raised in a best package")
+    found.push(Shortfall { award: award.name, amount: award.amount, paid, reason })
+  }
+
+  found
+}
+
+// Finds the mandatory award to blame, for an offer that has no permitted package.
+pub fn why_no_package(offer: Offer) -> NoPackage {
+  var earlier = Offer { ..offer, awards: [] }, amounts = List<Usd>()
+  for award in offer.awards {
+    if not award.mandatory { continue }
+    package = ledger.allocate(earlier, amounts)
+    if obstacle(earlier, package, amounts, award, award.least()) is some(reason) {
+      return NoPackage { award: award.name, reason }
+    }
+
+    earlier.awards.push(award)
+    amounts.push(award.least())
+  }
+
+  panic("the mandatory awards fit together, so there's a package")
+}
+
+// What stops the award from paying `raise` more. `amounts` are the package's, by award.
+fn obstacle(offer: Offer, package: Package, amounts: [Usd], award: Award, raise: Usd) -> Reason? {
+  rivals = offer.awards.filter(other => award.conflicts_with(other) and package.takes(other))
+  if not rivals.is_empty() {
+    return :excluded(Exclusion { by: rivals.map(rival => rival.name) })
+  }
+
+  unmet = offer.need - package.total()
+  if unmet < raise {
+    return :need(NeedLimit { room: unmet, least: award.least() })
+  }
+
+  room = ledger.room_for(offer, amounts, award)
+  if room >= raise { return none }
+
+  categories = offer.costs.map(cost => cost.category).filter(category => award.may_pay(category))
+  var paid_by = Set<Text>()
+  for payment in package.payments {
+    if award.may_pay(payment.category) { paid_by.add(payment.award) }
+  }
+
+  :costs(CostLimit { room, least: award.least(), categories, paid_by: paid_by.keys() })
+}

@@ -1,0 +1,111 @@
+import random
+import ./model
+import ./packages { Payment }
+import ./reasons { CostLimit, Exclusion, NeedLimit, NoPackage, Reason }
+import ./terms { Award, Cost, Usd }
+
+fn student_with(awards: List<Award>, added: List<Award> = []) -> Student {
+  costs = [Cost { category: "tuition", amount: 8000 }, Cost { category: "housing", amount: 5000 }]
+  Student { need: 10_000, costs, awards, added }
+}
+
+fn reasons_for(awards: List<Award>) -> List<(Text, Reason)> {
+  optimize(student_with(awards)).shortfalls.map(short => (short.award, short.reason))
+}
+
+const waiver = Award { name: "Waiver", amount: 7000, pays_for: ["tuition"] }
+const grant = Award { name: "Grant", amount: 6000, reducible: true }
+const elks = Award { name: "Elks", amount: 2000, pays_for: ["tuition"] }
+
+test "the plan shows which award pays which cost, and what was reduced" {
+  plan = optimize(student_with([waiver, Award { ..grant, pays_for: ["housing"] }]))
+  expect plan.package.payments == [
+    Payment { award: "Waiver", category: "tuition", amount: 7000 },
+    Payment { award: "Grant", category: "housing", amount: 3000 },
+  ]
+  expect plan.shortfalls.map(short => (short.award, short.amount, short.paid))
+    == [("Grant", 6000, 3000)]
+}
+
+test "each kind of reason" {
+  expect reasons_for([waiver, Award { ..grant, excludes: ["Waiver"] }])
+    == [("Grant", :excluded(Exclusion { by: ["Waiver"] }))]
+  expect reasons_for([waiver, Award { ..grant, minimum: 4000 }])
+    == [("Grant", :need(NeedLimit { room: 3000, least: 4000 }))]
+
+  limit = CostLimit { room: 1000, least: 2000, categories: ["tuition"], paid_by: ["Waiver"] }
+  expect reasons_for([waiver, elks]) == [("Elks", :costs(limit))]
+}
+
+test "a mandatory award that can't be paid is named, with the reason" {
+  state = Award { name: "State", amount: 4000, mandatory: true }
+  expect optimize(student_with([Award { ..waiver, mandatory: true }, state])) fails NoPackage {
+    award: "State",
+    reason: :need(NeedLimit { room: 3000, least: 4000 }),
+  }
+
+  expect optimize(student_with([
+    state,
+    Award { ..grant, mandatory: true, excludes: ["State"] },
+  ])) fails NoPackage { award: "Grant", reason: :excluded(Exclusion { by: ["State"] }) }
+  expect optimize(student_with([
+    Award { ..waiver, amount: 9000, mandatory: true },
+  ])) fails NoPackage { award: "Waiver", reason: :costs(CostLimit { room: 8000, .. }) }
+}
+
+test "a mistake in the file is refused" {
+  expect optimize(student_with([elks, elks])) fails terms.Mistake.repeated_award("Elks")
+}
+
+fn cents_of(offer: Offer, package: Package) -> List<Int> {
+  offer.awards.map(
+    award => package.payments
+      .filter(payment => payment.award == award.name)
+      .sum(payment => payment.amount.units)
+  )
+}
+
+// Has the model confirm that the reason is what stops the award at `at` from paying more.
+fn expect_true_reason(offer: Offer, cents: List<Int>, at: Int, reason: Reason) {
+  award = offer.awards[at]
+  least = if award.reducible { award.minimum } else { award.amount }
+  var raised = copy cents
+  raised[at] = max(least.units, cents[at] + 1)
+  expect model.has_conflict(offer, raised) == (reason is :excluded(_))
+  match reason {
+    :excluded(exclusion) => for other_at, other in offer.awards {
+      is_rival = award.excludes.has(other.name) or other.excludes.has(award.name)
+      expect exclusion.by.has(other.name) == (is_rival and (other.mandatory or cents[other_at] > 0))
+    }
+    :need(limit) => {
+      expect raised.sum() > offer.need.units
+      expect limit == NeedLimit { room: offer.need - Usd.units(cents.sum()), least }
+    }
+    :costs(limit) => {
+      expect raised.sum() <= offer.need.units and not model.fits(offer, raised)
+      expect limit.room.units == model.most_payable(offer, raised) - cents.sum()
+    }
+  }
+}
+
+test "every award that's short has a true reason" (seed: u64) {
+  var rng = random.new(seed)
+  for award_count in 0..=6 {
+    offer = model.random_offer(edit rng, award_count, steps: 4)
+    plan = optimize(Student {
+      need: offer.need,
+      costs: offer.costs,
+      awards: offer.awards,
+    }) catch NoPackage(_) {
+      expect model.permitted_amounts(offer).is_empty()
+      continue
+    }
+
+    cents = cents_of(offer, plan.package)
+    for at, award in offer.awards {
+      short = plan.shortfalls.first_where(short => short.award == award.name)
+      expect (short is none) == (cents[at] == award.amount.units)
+      if short is some(found) { expect_true_reason(offer, cents, at, found.reason) }
+    }
+  }
+}
