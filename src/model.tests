@@ -85,11 +85,13 @@ pub fn most_payable(offer: Offer, cents: [Int]) -> Int {
   most
 }
 
-pub fn mandatory_cents(offer: Offer, cents: [Int]) -> Int {
-  var sum = 0
+// The total, and then the tie-breaks that README.md gives.
+pub fn score(offer: Offer, held: [Int], cents: [Int]) -> (Int, Int, Int) {
+  var mandatory = 0, kept = 0
   for at, award in offer.awards {
-    if award.mandatory { sum += cents[at] }
+    if award.mandatory { mandatory += cents[at] }
+    kept += min(held[at], cents[at])
   }
 
-  sum
+  (cents.sum(), mandatory, kept)
 }

@@ -10,6 +10,11 @@ pub fn Package.paid_by(self, award: Str) -> Usd {
   @payments.sum(payment => if payment.award == award { payment.amount } else { 0 })
 }
 
+// What each of the offer's awards pays, in their order.
+pub fn Package.amounts(self, offer: Offer) -> List<Usd> {
+  offer.awards.map(award => @paid_by(award.name))
+}
+
 pub fn Package.paid_toward(self, category: Str) -> Usd {
   @payments.sum(payment => if payment.category == category { payment.amount } else { 0 })
 }

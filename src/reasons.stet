@@ -27,7 +27,7 @@ const cent: Usd = 0.01
 
 // The package has to have the best total, or an award might be short for no reason.
 pub fn shortfalls(offer: Offer, package: Package) -> List<Shortfall> {
-  amounts = offer.awards.map(award => package.paid_by(award.name))
+  amounts = package.amounts(offer)
   var found = List<Shortfall>()
   for at, award in offer.awards {
     paid = amounts[at]

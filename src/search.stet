@@ -3,8 +3,9 @@
 import ./ledger { Ledger, eligible_costs }
 import ./terms { Offer, Usd }
 
-// Of two packages, the better has more aid in total, and then more from mandatory awards.
-data Score { total: Usd, mandatory: Usd }
+// Of two packages, the better has more aid in total, then more from mandatory awards, and then
+// keeps more of what the student held, so that nothing is displaced for no reason.
+data Score { total: Usd, mandatory: Usd, kept: Usd }
 
 Score is Ordered
 
@@ -14,13 +15,14 @@ type Choice = open | taken | dropped
 // Awards are known by their positions in the offer.
 type Search {
   offer: read Offer,
+  held: [Usd],                 // What each award paid before the latest one was added.
   eligible: List<List<Size>>,  // The costs that each award may pay.
   rivals: List<List<Size>>,    // The awards that each can't be combined with.
 }
 
 // Returns the amounts of the best permitted package, or none if the mandatory awards allow none.
-pub fn best_amounts(offer: Offer) -> List<Usd>? {
-  search = Search(offer)
+pub fn best_amounts(offer: Offer, held: [Usd]) -> List<Usd>? {
+  search = Search(offer, held)
   var best: Candidate? = none, pending: List<List<Choice>> = [try search.first_choices()]
   while pending.pop() is some(choices) {
     relaxed = search.relax(choices) else continue
@@ -38,9 +40,10 @@ pub fn best_amounts(offer: Offer) -> List<Usd>? {
   (try best).amounts
 }
 
-fn Search.new(offer: Offer) -> Search {
+fn Search.new(offer: Offer, held: [Usd]) -> Search {
   Search {
     offer,
+    held,
     eligible: offer.awards.map(award => eligible_costs(offer, award)),
     rivals: offer.awards.map(
       award => positions(offer.awards, other => award.conflicts_with(other))
@@ -82,6 +85,14 @@ fn without(take choices: List<Choice>, award: Size) -> List<Choice> {
   choices
 }
 
+// The order of preference that a Score implies.
+table Round      | is_mandatory: Bool | stops_at_held: Bool {
+  mandatory_held | true               | true
+  mandatory_rest | true               | false
+  optional_held  | false              | true
+  optional_rest  | false              | false
+}
+
 // Finds the best amounts as if every open award could be reduced freely and excluded nothing, so no
 // package with these choices scores higher. Returns none if the taken awards don't fit.
 //
@@ -96,10 +107,11 @@ fn Search.relax(self, choices: [Choice]) -> Candidate? {
     if amounts[at] < award.least() { return none }
   }
 
-  for is_mandatory in [true, false] {
+  for round in Round.all {
     for at, award in @offer.awards {
-      if award.mandatory != is_mandatory or choices[at] == :dropped { continue }
-      amounts[at] += ledger.pay(at, award.amount - amounts[at])
+      if award.mandatory != round.is_mandatory or choices[at] == :dropped { continue }
+      goal = if round.stops_at_held { @held[at] } else { award.amount }
+      if goal > amounts[at] { amounts[at] += ledger.pay(at, goal - amounts[at]) }
     }
   }
 
@@ -107,9 +119,10 @@ fn Search.relax(self, choices: [Choice]) -> Candidate? {
 }
 
 fn Search.score(self, amounts: [Usd]) -> Score {
-  var score = Score { total: 0, mandatory: 0 }
+  var score = Score { total: 0, mandatory: 0, kept: 0 }
   for at, amount in amounts {
     score.total += amount
+    score.kept += min(amount, @held[at])
     if @offer.awards[at].mandatory { score.mandatory += amount }
   }
 

@@ -2,8 +2,9 @@ import random
 import ./model
 import ./terms { Award, Cost }
 
-fn best_for(need: Usd, awards: List<Award>) -> List<Usd>? {
-  best_amounts(Offer { need, costs: [Cost { category: "tuition", amount: 10_000 }], awards })
+fn best_for(need: Usd, awards: List<Award>, held: List<Usd>? = none) -> List<Usd>? {
+  offer = Offer { need, costs: [Cost { category: "tuition", amount: 10_000 }], awards }
+  best_amounts(offer, held else awards.map(_ => Usd.units(0)))
 }
 
 const big = Award { name: "Big", amount: 6000 }
@@ -29,6 +30,12 @@ test "a mandatory award is taken even if that gives less, and is reduced last" {
   ]) == [4000, 4000]
 }
 
+test "a tie goes to what the student already holds" {
+  twins = [small, Award { ..small, name: "Twin" }]
+  expect best_for(5000, twins, held: [4000, 0]) == [4000, 0]
+  expect best_for(5000, twins, held: [0, 4000]) == [0, 4000]
+}
+
 test "there's no package if the mandatory awards clash or don't fit" {
   state = Award { ..small, mandatory: true }
   expect best_for(3999.99, [state]) is none
@@ -45,14 +52,14 @@ test "the amounts are the best of all that are permitted" (seed: u64) {
   for award_count in 0..=6 {
     offer = model.random_offer(edit rng, award_count, steps: 4)
     ways = model.permitted_amounts(offer)
-    amounts = best_amounts(offer) else {
+    held = offer.awards.map(award => rng.below(2) * rng.below(award.amount.units + 1))
+    amounts = best_amounts(offer, held.map(cents => Usd.units(cents))) else {
       expect ways.is_empty()
       continue
     }
 
     cents = amounts.map(amount => amount.units)
     expect ways.has(cents)
-    expect ways.map(way => (way.sum(), model.mandatory_cents(offer, way))).max()
-      == (cents.sum(), model.mandatory_cents(offer, cents))
+    expect ways.map(way => model.score(offer, held, way)).max() == model.score(offer, held, cents)
   }
 }

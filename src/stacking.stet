@@ -15,15 +15,15 @@ pub data Plan {
 pub fn optimize(student: Student) -> Plan {
   student.validate()
   offer = Offer { need: student.need, costs: student.costs, awards: student.awards + student.added }
-  package = best_package(offer)
+  package = best_package(offer, Package { payments: [] })
   Plan { shortfalls: reasons.shortfalls(offer, package), package }
 }
 
 // The search isn't proved, so its answer is checked here.
-fn best_package(offer: Offer) -> Package {
+fn best_package(offer: Offer, held: Package) -> Package {
   claim if succeeds { follows_rules(result, offer) }
 
-  amounts = search.best_amounts(offer) else fail reasons.why_no_package(offer)
+  amounts = search.best_amounts(offer, held.amounts(offer)) else fail reasons.why_no_package(offer)
   package = ledger.allocate(offer, amounts)
   if not package.is_permitted(offer) { panic("the search's package breaks a rule") }
   package
