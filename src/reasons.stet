@@ -4,7 +4,7 @@ import ./packages { Package }
 import ./terms { Award, Offer, Usd }
 
 // What stops an award from paying more while the others keep their amounts. If several things do,
-// this is the first in the order below.
+// this is an exclusion, or else the tighter limit, which is the need if they're equal.
 pub type Reason = excluded(Exclusion) | need(NeedLimit) | costs(CostLimit)
 
 // The awards in the package that it can't be combined with.
@@ -65,13 +65,9 @@ fn obstacle(offer: Offer, package: Package, amounts: [Usd], award: Award, raise:
     return :excluded(Exclusion { by: rivals.map(rival => rival.name) })
   }
 
-  unmet = offer.need - package.total()
-  if unmet < raise {
-    return :need(NeedLimit { room: unmet, least: award.least() })
-  }
-
   room = ledger.room_for(offer, amounts, award)
   if room >= raise { return none }
+  if room == offer.need - package.total() { return :need(NeedLimit { room, least: award.least() }) }
 
   categories = offer.costs.map(cost => cost.category).filter(category => award.may_pay(category))
   var paid_by = Set<Text>()

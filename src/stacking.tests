@@ -1,8 +1,9 @@
 import random
+import ./displacement { Gain, Loss }
 import ./model
 import ./packages { Payment }
 import ./reasons { CostLimit, Exclusion, NeedLimit, NoPackage, Reason }
-import ./terms { Award, Cost, Usd }
+import ./terms { Cost, Usd }
 
 fn student_with(awards: List<Award>, added: List<Award> = []) -> Student {
   costs = [Cost { category: "tuition", amount: 8000 }, Cost { category: "housing", amount: 5000 }]
@@ -79,10 +80,11 @@ fn expect_true_reason(offer: Offer, cents: List<Int>, at: Int, reason: Reason) {
     }
     :need(limit) => {
       expect raised.sum() > offer.need.units
+      expect model.most_payable(offer, raised) == offer.need.units
       expect limit == NeedLimit { room: offer.need - Usd.units(cents.sum()), least }
     }
     :costs(limit) => {
-      expect raised.sum() <= offer.need.units and not model.fits(offer, raised)
+      expect model.most_payable(offer, raised) < offer.need.units and not model.fits(offer, raised)
       expect limit.room.units == model.most_payable(offer, raised) - cents.sum()
     }
   }
@@ -107,5 +109,96 @@ test "every award that's short has a true reason" (seed: u64) {
       expect (short is none) == (cents[at] == award.amount.units)
       if short is some(found) { expect_true_reason(offer, cents, at, found.reason) }
     }
+  }
+}
+
+test "a new mandatory award shrinks a grant, for no net change" {
+  plan =
+    optimize(student_with([waiver, grant], [Award { ..elks, pays_for: none, mandatory: true }]))
+  reason = Reason.need(NeedLimit { room: 0, least: 0 })
+  expect plan.additions == [
+    Addition {
+      award: "Elks",
+      paid: 2000,
+      reason: none,
+      losses: [Loss { award: "Grant", before: 3000, after: 1000, lost: 2000, reason }],
+      gains: [],
+      total_before: 10_000,
+      total_after: 10_000,
+      net_change: 0,
+      warning: none,
+    },
+  ]
+}
+
+test "a mandatory award that leaves the student worse off gets a warning" {
+  rival = Award { name: "Rival", amount: 1500, excludes: ["Waiver"] }
+  addition =
+    optimize(student_with([waiver, rival], [Award { ..elks, mandatory: true }])).additions[0]
+  expect addition.losses.map(loss => (loss.award, loss.lost)) == [("Waiver", 7000)]
+  expect addition.gains == [Gain { award: "Rival", before: 0, after: 1500, gained: 1500 }]
+  expect addition.net_change == -3500
+  expect addition.warning == "Elks is mandatory, and it leaves the student $3,500.00 worse off."
+}
+
+test "an optional award displaces another only to raise the total" {
+  equal = optimize(student_with([waiver], [Award { ..elks, amount: 7000 }])).additions[0]
+  expect equal.paid == 0 and equal.losses.is_empty() and equal.reason is some(:costs(_))
+
+  better = optimize(student_with([waiver], [Award { ..elks, amount: 7000.01 }])).additions[0]
+  expect better.losses.map(loss => loss.award) == ["Waiver"]
+  expect better.net_change == 0.01 and better.warning is none
+}
+
+fn plan_adding(offer: Offer, first: Int, end: Int) -> Plan? {
+  // Exclusions are kept only for the awards that are in the file.
+  var awards = copy offer.awards[..end]
+  names = awards.map(award => award.name)
+  for edit award in awards { award.excludes.retain(name => names.has(name)) }
+  student = Student {
+    need: offer.need,
+    costs: offer.costs,
+    awards: awards[..first],
+    added: awards[first..],
+  }
+
+  optimize(student) catch NoPackage(_) { return none }
+}
+
+test "each addition gives the best total, and accounts for every cent" (seed: u64) {
+  var rng = random.new(seed)
+  whole_offer = model.random_offer(edit rng, 6, steps: 4)
+  first = rng.below(4)
+  for at in first..6 {
+    offer = Offer { ..whole_offer, awards: whole_offer.awards[..at + 1] }
+    best_total = model.permitted_amounts(offer).map(way => way.sum()).max()
+    plan = plan_adding(offer, first, at + 1)
+    expect plan.map(found => found.package.total().units) == best_total
+    some(after) = plan else return
+    before = plan_adding(offer, first, at) else panic("fewer awards have a package too")
+
+    addition = after.additions[at - first]
+    cents = cents_of(offer, after.package)
+    expect addition.total_before == before.package.total() and addition.paid.units == cents[at]
+    expect addition.net_change
+      == addition.paid
+        + addition.gains.sum(gain => gain.gained)
+        - addition.losses.sum(loss => loss.lost)
+    for earlier, was in cents_of(offer, before.package) {
+      loss = addition.losses.first_where(loss => loss.award == offer.awards[earlier].name)
+      expect (loss?.lost.units else 0) == max(was - cents[earlier], 0)
+      if loss is some(found) { expect_true_reason(offer, cents, earlier, found.reason) }
+    }
+  }
+}
+
+test "a file with one more optional award never has a lower total" (seed: u64) {
+  var rng = random.new(seed)
+  offer = model.random_offer(edit rng, 12, steps: 5000)
+  for count in 0..12 {
+    fewer = plan_adding(offer, count, count) else return
+    if offer.awards[count].mandatory { continue }
+    more = plan_adding(offer, count + 1, count + 1) else panic("an optional award can be declined")
+    expect more.package.total() >= fewer.package.total()
   }
 }

@@ -112,3 +112,9 @@ fn first_repeat(names: [Text]) -> Text? {
 
 // The awards that a student can choose from at one time, and what limits them.
 pub data Offer { need: Amount, costs: List<Cost>, awards: List<Award> }
+
+// Writes an amount for people, as in $1,250.00 or -$3.10.
+pub fn dollars(amount: Usd) -> Text {
+  sign = if amount < 0 { "-" } else { "" }
+  "{sign}${amount.abs().text().with_commas()}"
+}
