@@ -1,4 +1,5 @@
 // Says why an award pays less than its full amount, or why there's no package at all.
+import json { Json }
 import ./ledger
 import ./packages { Package }
 import ./terms { Award, Offer, Usd }
@@ -6,6 +7,8 @@ import ./terms { Award, Offer, Usd }
 // What stops an award from paying more while the others keep their amounts. If several things do,
 // this is an exclusion, or else the tighter limit, which is the need if they're equal.
 pub type Reason = excluded(Exclusion) | need(NeedLimit) | costs(CostLimit)
+
+pub Reason is Json { tag = :member("type") }
 
 // The awards in the package that it can't be combined with.
 pub data Exclusion { by: List<Text> }

@@ -1,11 +1,32 @@
-// Writes a plan for people to read.
+// Writes a plan as text for people, or as JSON for programs.
+import json { Json }
 import printf
 import unicode
 import ./displacement { Addition, Loss }
-import ./packages { Package }
+import ./packages { Package, Payment }
 import ./reasons { NoPackage, Reason, Shortfall }
 import ./stacking { Plan }
 import ./terms { Student, Usd, dollars }
+
+data JsonPlan {
+  total: Usd,
+  payments: List<Payment>,
+  shortfalls: List<Shortfall>,
+  additions: List<Addition>,
+}
+
+JsonPlan is Json
+
+pub fn json_text(plan: Plan) -> Text {
+  written = JsonPlan {
+    total: plan.package.total(),
+    payments: plan.package.payments,
+    shortfalls: plan.shortfalls,
+    additions: plan.additions,
+  }
+
+  json.pretty(json.encode(written)) + "\n"
+}
 
 pub fn text(student: Student, plan: Plan) -> Text {
   package = plan.package
