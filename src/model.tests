@@ -86,12 +86,13 @@ pub fn most_payable(offer: Offer, cents: [Int]) -> Int {
 }
 
 // The total, and then the tie-breaks that README.md gives.
-pub fn score(offer: Offer, held: [Int], cents: [Int]) -> (Int, Int, Int) {
-  var mandatory = 0, kept = 0
+pub fn score(offer: Offer, held: [Int], cents: [Int]) -> (Int, Int, Int, Int) {
+  var mandatory = 0, kept = 0, kept_whole = 0
   for at, award in offer.awards {
     if award.mandatory { mandatory += cents[at] }
     kept += min(held[at], cents[at])
+    if not award.reducible { kept_whole += min(held[at], cents[at]) }
   }
 
-  (cents.sum(), mandatory, kept)
+  (cents.sum(), mandatory, kept, kept_whole)
 }

@@ -1,11 +1,15 @@
 // Chooses an amount for each award, by branch and bound. The search is exact, since an approximate
 // one could do worse when it's offered one more award.
 import ./ledger { Ledger, eligible_costs }
-import ./terms { Offer, Usd }
+import ./terms { Award, Offer, Usd }
 
-// Of two packages, the better has more aid in total, then more from mandatory awards, and then
-// keeps more of what the student held, so that nothing is displaced for no reason.
-data Score { total: Usd, mandatory: Usd, kept: Usd }
+// Packages are compared by these fields, in order.
+data Score {
+  total: Usd,
+  mandatory: Usd,  // What mandatory awards pay.
+  kept: Usd,  // How much is left of what the student held, so nothing is displaced needlessly.
+  kept_whole: Usd,  // The part of that in whole awards: it's better to shrink one than to lose one.
+}
 
 Score is Ordered
 
@@ -86,11 +90,17 @@ fn without(take choices: List<Choice>, award: Size) -> List<Choice> {
 }
 
 // The order of preference that a Score implies.
-table Round      | is_mandatory: Bool | stops_at_held: Bool {
-  mandatory_held | true               | true
-  mandatory_rest | true               | false
-  optional_held  | false              | true
-  optional_rest  | false              | false
+type Round = mandatory_held | mandatory | whole_held | held | rest
+
+// The amount that the round tries to raise an award to.
+fn Round.goal(self, award: Award, held: Usd) -> Usd {
+  match self {
+    :mandatory_held => if award.mandatory { held } else { 0 }
+    :mandatory => if award.mandatory { award.amount } else { 0 }
+    :whole_held => if award.reducible { 0 } else { held }
+    :held => held
+    :rest => award.amount
+  }
 }
 
 // Finds the best amounts as if every open award could be reduced freely and excluded nothing, so no
@@ -109,8 +119,8 @@ fn Search.relax(self, choices: [Choice]) -> Candidate? {
 
   for round in Round.all {
     for at, award in @offer.awards {
-      if award.mandatory != round.is_mandatory or choices[at] == :dropped { continue }
-      goal = if round.stops_at_held { @held[at] } else { award.amount }
+      if choices[at] == :dropped { continue }
+      goal = round.goal(award, @held[at])
       if goal > amounts[at] { amounts[at] += ledger.pay(at, goal - amounts[at]) }
     }
   }
@@ -119,11 +129,13 @@ fn Search.relax(self, choices: [Choice]) -> Candidate? {
 }
 
 fn Search.score(self, amounts: [Usd]) -> Score {
-  var score = Score { total: 0, mandatory: 0, kept: 0 }
-  for at, amount in amounts {
-    score.total += amount
-    score.kept += min(amount, @held[at])
-    if @offer.awards[at].mandatory { score.mandatory += amount }
+  var score = Score { total: 0, mandatory: 0, kept: 0, kept_whole: 0 }
+  for at, award in @offer.awards {
+    kept = min(amounts[at], @held[at])
+    score.total += amounts[at]
+    score.kept += kept
+    if award.mandatory { score.mandatory += amounts[at] }
+    if not award.reducible { score.kept_whole += kept }
   }
 
   score

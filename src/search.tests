@@ -36,6 +36,15 @@ test "a tie goes to what the student already holds" {
   expect best_for(5000, twins, held: [0, 4000]) == [0, 4000]
 }
 
+test "an award is shrunk before another is pushed out" {
+  awards = [
+    Award { ..big, reducible: true },
+    small,
+    Award { ..other, amount: 4000, mandatory: true },
+  ]
+  expect best_for(10_000, awards, held: [6000, 4000, 0]) == [2000, 4000, 4000]
+}
+
 test "there's no package if the mandatory awards clash or don't fit" {
   state = Award { ..small, mandatory: true }
   expect best_for(3999.99, [state]) is none
