@@ -16,18 +16,30 @@ Score is Ordered
 data Candidate { amounts: List<Usd>, score: Score }
 type Choice = open | taken | dropped
 
+// All that decides how a search can go on. It doesn't matter which whole awards were taken, but
+// only what they add up to in each group, so they're shown as dropped. Real awards are mostly round
+// amounts, so a great many sets of choices lead to the same state.
+data State { choices: List<Choice>, whole_paid: List<Usd> }
+
+// This limits memory. Forgetting states can only cost time.
+const max_remembered = 500_000
+
 // Awards are known by their positions in the offer.
 type Search {
   offer: read Offer,
   held: [Usd],                 // What each award paid before the latest one was added.
   eligible: List<List<Size>>,  // The costs that each award may pay.
   rivals: List<List<Size>>,    // The awards that each can't be combined with.
+  group_of: List<Size>,        // Awards are in the same group if they may pay the same costs.
+  group_count: Size,
+  order: List<Size>,  // The order of deciding: a group at a time, which keeps the states few.
 }
 
 // Returns the amounts of the best permitted package, or none if the mandatory awards allow none.
 pub fn best_amounts(offer: Offer, held: [Usd]) -> List<Usd>? {
   search = Search(offer, held)
   var best: Candidate? = none, pending: List<List<Choice>> = [try search.first_choices()]
+  var visited = Map<State, Usd>()
   while pending.pop() is some(choices) {
     relaxed = search.relax(choices) else continue
     if best is some(found) and relaxed.score <= found.score { continue }
@@ -36,7 +48,9 @@ pub fn best_amounts(offer: Offer, held: [Usd]) -> List<Usd>? {
       continue
     }
 
-    award = choices.find(:open) else panic("only an open award can break its terms")
+    if not search.is_worth_visiting(choices, edit visited) { continue }
+    award = search.order.first_where(at => choices[at] == :open)
+      else panic("only an open award can break its terms")
     pending.push(without(choices, award))
     pending.push(search.taking(choices, award))
   }
@@ -45,14 +59,38 @@ pub fn best_amounts(offer: Offer, held: [Usd]) -> List<Usd>? {
 }
 
 fn Search.new(offer: Offer, held: [Usd]) -> Search {
+  awards = offer.awards
+  eligible = awards.map(award => eligible_costs(offer, award))
+  kinds = Set.of(eligible).keys()
+  group_of: List<Size> =
+    eligible.map(costs => kinds.find(costs) else panic("each list of costs is a kind"))
   Search {
     offer,
     held,
-    eligible: offer.awards.map(award => eligible_costs(offer, award)),
-    rivals: offer.awards.map(
-      award => positions(offer.awards, other => award.conflicts_with(other))
-    ),
+    rivals: awards.map(award => positions(awards, other => award.conflicts_with(other))),
+    order: positions(awards, _ => true)
+      .sorted_by(at => (eligible[at].size, group_of[at], -awards[at].amount.units)),
+    group_count: kinds.size,
+    group_of,
+    eligible,
   }
+}
+
+// Returns false if the search has been in the same state before, and had kept at least as much.
+fn Search.is_worth_visiting(self, choices: [Choice], edit visited: Map<State, Usd>) -> Bool {
+  var state = State { choices, whole_paid: List.filled(@group_count, Usd.units(0)) }
+  var kept: Usd = 0
+  for at, award in @offer.awards {
+    if choices[at] != :taken or award.reducible { continue }
+    state.choices[at] = :dropped
+    state.whole_paid[@group_of[at]] += award.amount
+    kept += min(award.amount, @held[at])
+  }
+
+  if visited.get(state) is some(kept_before) and kept_before >= kept { return false }
+  if visited.size == max_remembered { visited.clear() }
+  visited[state] = kept
+  true
 }
 
 fn positions<T>(items: [T], is_wanted: fn(T) -> Bool) -> List<Size> {

@@ -56,19 +56,40 @@ test "no awards, or no need, gives an empty package" {
   expect best_for(0, [big, Award { ..small, reducible: true }]) == [0, 0]
 }
 
+fn expect_best(offer: Offer, edit rng: random.Rng) {
+  ways = model.permitted_amounts(offer)
+  held = offer.awards.map(award => rng.below(2) * rng.below(award.amount.units + 1))
+  amounts = best_amounts(offer, held.map(cents => Usd.units(cents))) else {
+    expect ways.is_empty()
+    return
+  }
+
+  cents = amounts.map(amount => amount.units)
+  expect ways.has(cents)
+  expect ways.map(way => model.score(offer, held, way)).max() == model.score(offer, held, cents)
+}
+
 test "the amounts are the best of all that are permitted" (seed: u64) {
   var rng = random.new(seed)
   for award_count in 0..=6 {
     offer = model.random_offer(edit rng, award_count, steps: 4)
-    ways = model.permitted_amounts(offer)
-    held = offer.awards.map(award => rng.below(2) * rng.below(award.amount.units + 1))
-    amounts = best_amounts(offer, held.map(cents => Usd.units(cents))) else {
-      expect ways.is_empty()
-      continue
-    }
-
-    cents = amounts.map(amount => amount.units)
-    expect ways.has(cents)
-    expect ways.map(way => model.score(offer, held, way)).max() == model.score(offer, held, cents)
+    expect_best(offer, edit rng)
   }
+}
+
+// Round whole awards seldom fit exactly, so the search runs long and meets the same states again.
+test "the amounts are the best when most awards are whole and round" (seed: u64) {
+  var rng = random.new(seed)
+  var offer = model.random_offer(edit rng, 10, steps: 3, step: 4)
+  for edit award in offer.awards[1..] {
+    award = Award { ..award, reducible: false, minimum: 0, mandatory: false }
+  }
+
+  expect_best(offer, edit rng)
+}
+
+test "a hundred round awards that can't fill the need exactly" {
+  awards =
+    List.filled_by(100, at => Award { name: "{at}", amount: Usd.units(25_000 * (1 + at % 9)) })
+  expect best_for(9999.99, awards)?.sum() == 9750
 }
