@@ -1,7 +1,7 @@
 // Chooses an amount for each award, by branch and bound. The search is exact, since an approximate
 // one could do worse when it's offered one more award.
 import ./ledger { Ledger, eligible_costs }
-import ./terms { Award, Offer, Usd }
+import ./terms { Amount, Award, Offer, Usd }
 
 // Packages are compared by these fields, in order.
 data Score {
@@ -27,6 +27,7 @@ const max_remembered = 500_000
 // Awards are known by their positions in the offer.
 type Search {
   offer: read Offer,
+  max_total: Amount,           // No package can pay more. It's never above the need.
   held: [Usd],                 // What each award paid before the latest one was added.
   eligible: List<List<Size>>,  // The costs that each award may pay.
   rivals: List<List<Size>>,    // The awards that each can't be combined with.
@@ -66,6 +67,7 @@ fn Search.new(offer: Offer, held: [Usd]) -> Search {
     eligible.map(costs => kinds.find(costs) else panic("each list of costs is a kind"))
   Search {
     offer,
+    max_total: max_total(offer, eligible),
     held,
     rivals: awards.map(award => positions(awards, other => award.conflicts_with(other))),
     order: positions(awards, _ => true)
@@ -74,6 +76,25 @@ fn Search.new(offer: Offer, held: [Usd]) -> Search {
     group_of,
     eligible,
   }
+}
+
+// If whole awards are all multiples of $250, they can't fill a need of $10,100. Knowing that lets
+// the search stop at $10,000, where it would otherwise go on trying for the rest.
+fn max_total(offer: Offer, eligible: [List<Size>]) -> Amount {
+  var ledger = Ledger(offer, offer.need, eligible), payable: Usd = 0
+  var step = 0, reducible: Usd = 0
+  for at, award in offer.awards {
+    payable += ledger.pay(at, award.amount)
+    if award.reducible {
+      reducible += min(award.amount, offer.need - reducible)
+    } else {
+      step = step.gcd(award.amount.units)
+    }
+  }
+
+  if step == 0 { return payable }
+  remainder = Usd.units(payable.units % step)
+  payable - remainder + min(remainder, reducible)
 }
 
 // Returns false if the search has been in the same state before, and had kept at least as much.
@@ -147,7 +168,7 @@ fn Round.goal(self, award: Award, held: Usd) -> Usd {
 // A ledger never takes back what it has given, and reaches the same total in any order. So paying
 // in order of preference gives the best score.
 fn Search.relax(self, choices: [Choice]) -> Candidate? {
-  var ledger = Ledger(@offer, @offer.need, @eligible)
+  var ledger = Ledger(@offer, @max_total, @eligible)
   var amounts = List.filled(choices.size, Usd.units(0))
   for at, award in @offer.awards {
     if choices[at] != :taken { continue }

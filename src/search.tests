@@ -93,3 +93,9 @@ test "a hundred round awards that can't fill the need exactly" {
     List.filled_by(100, at => Award { name: "{at}", amount: Usd.units(25_000 * (1 + at % 9)) })
   expect best_for(9999.99, awards)?.sum() == 9750
 }
+
+test "a reducible award still counts toward the odd part of the need" {
+  topping = Award { name: "Topping", amount: 30, reducible: true }
+  expect best_for(7600, [big, small, other, topping]) == [0, 4000, 3500, 30]
+  expect best_for(7520, [big, small, other, topping]) == [0, 4000, 3500, 20]
+}
