@@ -202,3 +202,20 @@ test "a file with one more optional award never has a lower total" (seed: u64) {
     expect more.package.total() >= fewer.package.total()
   }
 }
+
+test "the largest amounts don't overflow" {
+  most = Usd.units(Int.max_value())
+  huge = Award { name: "Huge", amount: most }
+  plan = optimize(Student {
+    need: most,
+    costs: [Cost { category: "tuition", amount: most }, Cost { category: "housing", amount: most }],
+    awards: [huge, Award { ..huge, name: "Twin" }, Award { ..grant, amount: most, minimum: most }],
+    added: [Award { ..elks, mandatory: true }],
+  })
+
+  expect plan.package.total() == 2000 and plan.additions[0].net_change == 2000 - most
+}
+
+test "any file gets a plan or a refusal" (student: Student) {
+  _ = optimize(student) catch _ { return }
+}
