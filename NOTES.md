@@ -2,7 +2,8 @@
 
 ## Open questions
 - **How far may a mandatory award be reduced?** The spec doesn't say. We take "mandatory" to mean that the student can't turn the award down, so its exclusions always apply. If it's also reducible, it's paid as fully as the best total allows, which may be nothing. An office that needs a floor gives it a `minimum`.
-- **What if a mandatory award can't be paid at all,** say because it must be taken whole and is more than the need? Every package would break a rule, so we return none, and name the mandatory awards that clash.
+- **What if a mandatory award can't be paid at all,** say because it must be taken whole and is more than the need? Every package would break a rule, so we return none, even for the steps before it, and name the first mandatory award that doesn't fit and why.
+- **Worse off than what?** We compare with the package just before the mandatory award was added. So one that's listed in `awards`, or that blocks a better award added later, gets no warning, though the blocked award's reason is shown.
 
 ## Rules that must always hold
 1. A student never gets more aid than their need.
@@ -12,3 +13,13 @@
 5. Offering one more optional award never lowers the total.
 6. When a new award shrinks or pushes out another, the result says what was lost, a true reason why, and the net change.
 7. The student is warned exactly when a new mandatory award leaves them with less aid.
+
+## Other rules
+- A file is refused if it has an unknown field, or if a term names a cost or an award that isn't in it, since a typo could otherwise break an award's terms. Terms have to spell names exactly. A cost may be listed as 0.
+- Names can't be blank. Two costs, or two awards, can't have names that differ only in case or surrounding spaces.
+- An award can't exclude itself or have an empty `pays_for`. Only a reducible award can have a `minimum`, which can't be above its amount.
+- A whole award may be split among several costs, but all of it has to be used.
+- Each step starts from all the awards so far, so one that was left out or reduced can come back. That's reported as a gain.
+- An award that's short gets one reason: an exclusion if there is one, or else the tighter of the need and its costs, and the need if they're equal.
+- Moving an award from one cost to another isn't displacement, and isn't reported.
+- Ties that README.md doesn't settle go the same way each time for the same file.
