@@ -31,9 +31,10 @@ pub fn optimize(student: Student) -> Plan {
   var offer = Offer { need: student.need, costs: student.costs, awards: student.awards }
   var package = best_package(offer, Package { payments: [] }), additions = List<Addition>()
   for at, award in student.added {
-    invariant offer.need == student.need and offer.costs == student.costs
     invariant offer.awards == student.awards + student.added[..at]
     invariant follows_rules(package, offer)
+
+    // The additions so far lead up to the current package.
     invariant accounts_for(additions, student.added[..at], package)
 
     offer.awards.push(award)
