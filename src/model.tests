@@ -47,6 +47,14 @@ pub fn permitted_amounts(offer: Offer) -> List<List<Int>> {
   ways.filter(way => fits(offer, way) and not has_conflict(offer, way))
 }
 
+pub fn least(award: Award) -> Usd {
+  if award.reducible { award.minimum } else { award.amount }
+}
+
+pub fn may_pay(award: Award, category: Str) -> Bool {
+  award.pays_for.map(names => names.has(category)) else true
+}
+
 fn may_be_paid(award: Award, cents: Int) -> Bool {
   if cents == 0 and not award.mandatory { return true }
   if award.reducible { cents >= award.minimum.units } else { cents == award.amount.units }
@@ -74,9 +82,7 @@ pub fn most_payable(offer: Offer, cents: [Int]) -> Int {
     }
 
     for at, award in offer.awards {
-      if others.any(other => award.pays_for.map(names => names.has(other)) else true) {
-        limit += cents[at]
-      }
+      if others.any(other => may_pay(award, other)) { limit += cents[at] }
     }
 
     most = min(most, limit)

@@ -38,6 +38,13 @@ test "each kind of reason" {
   expect reasons_for([waiver, elks]) == [("Elks", :costs(limit))]
 }
 
+test "a cost limit names only those that pay its costs, and a reducible award's minimum" {
+  room_and_board = Award { name: "Dorm", amount: 500, pays_for: ["housing"] }
+  limit = CostLimit { room: 1000, least: 1500, categories: ["tuition"], paid_by: ["Waiver"] }
+  expect reasons_for([room_and_board, waiver, Award { ..elks, reducible: true, minimum: 1500 }])
+    == [("Elks", :costs(limit))]
+}
+
 test "a mandatory award that can't be paid is named, with the reason" {
   state = Award { name: "State", amount: 4000, mandatory: true }
   expect optimize(student_with([Award { ..waiver, mandatory: true }, state])) fails NoPackage {
@@ -52,6 +59,16 @@ test "a mandatory award that can't be paid is named, with the reason" {
   expect optimize(student_with([
     Award { ..waiver, amount: 9000, mandatory: true },
   ])) fails NoPackage { award: "Waiver", reason: :costs(CostLimit { room: 8000, .. }) }
+}
+
+test "a mandatory award isn't blamed if those before it can shrink to make room" {
+  flexible = Award { ..grant, amount: 9000, minimum: 1000, mandatory: true }
+  state = Award { name: "State", amount: 4000, mandatory: true }
+  expect optimize(student_with([
+    flexible,
+    state,
+    Award { ..waiver, mandatory: true },
+  ])) fails NoPackage { award: "Waiver", reason: :need(NeedLimit { room: 5000, least: 7000 }) }
 }
 
 test "a mistake in the file is refused" {
@@ -69,14 +86,19 @@ fn cents_of(offer: Offer, package: Package) -> List<Int> {
 // Has the model confirm that the reason is what stops the award at `at` from paying more.
 fn expect_true_reason(offer: Offer, cents: List<Int>, at: Int, reason: Reason) {
   award = offer.awards[at]
-  least = if award.reducible { award.minimum } else { award.amount }
+  least = model.least(award)
   var raised = copy cents
   raised[at] = max(least.units, cents[at] + 1)
   expect model.has_conflict(offer, raised) == (reason is :excluded(_))
   match reason {
-    :excluded(exclusion) => for other_at, other in offer.awards {
-      is_rival = award.excludes.has(other.name) or other.excludes.has(award.name)
-      expect exclusion.by.has(other.name) == (is_rival and (other.mandatory or cents[other_at] > 0))
+    :excluded(exclusion) => {
+      var rivals = List<Text>()
+      for other_at, other in offer.awards {
+        is_rival = award.excludes.has(other.name) or other.excludes.has(award.name)
+        if is_rival and (other.mandatory or cents[other_at] > 0) { rivals.push(other.name) }
+      }
+
+      expect exclusion.by == rivals
     }
     :need(limit) => {
       expect raised.sum() > offer.need.units
@@ -86,8 +108,35 @@ fn expect_true_reason(offer: Offer, cents: List<Int>, at: Int, reason: Reason) {
     :costs(limit) => {
       expect model.most_payable(offer, raised) < offer.need.units and not model.fits(offer, raised)
       expect limit.room.units == model.most_payable(offer, raised) - cents.sum()
+      expect limit.least == least
+      expect limit.categories
+        == offer.costs.map(cost => cost.category).filter(name => model.may_pay(award, name))
     }
   }
+}
+
+// The same for an award in a package, which also shows who pays the award's costs.
+fn expect_true_reason_in(offer: Offer, package: Package, at: Int, reason: Reason) {
+  expect_true_reason(offer, cents_of(offer, package), at, reason)
+  :costs(limit) = reason else return
+  payments = package.payments.filter(payment => limit.categories.has(payment.category))
+  expect limit.paid_by == offer.awards
+    .map(award => award.name)
+    .filter(name => payments.any(payment => payment.award == name))
+}
+
+// The award to blame is the first mandatory one that has no package with those before it, and its
+// reason has to hold when they pay their least.
+fn expect_true_refusal(offer: Offer, refusal: NoPackage) {
+  mandatory = offer.awards.filter(award => award.mandatory)
+  at = mandatory.find_where(award => award.name == refusal.award)
+    else panic("only a mandatory award can be blamed")
+  with_award = Offer { ..offer, awards: mandatory[..at + 1] }
+  expect model.permitted_amounts(with_award).is_empty()
+  expect not model.permitted_amounts(Offer { ..offer, awards: mandatory[..at] }).is_empty()
+
+  cents = mandatory[..at].map(award => model.least(award).units)
+  expect_true_reason(with_award, cents + [0], at, refusal.reason)
 }
 
 test "every award that's short has a true reason" (seed: u64) {
@@ -98,8 +147,9 @@ test "every award that's short has a true reason" (seed: u64) {
       need: offer.need,
       costs: offer.costs,
       awards: offer.awards,
-    }) catch NoPackage(_) {
+    }) catch NoPackage(refusal) {
       expect model.permitted_amounts(offer).is_empty()
+      expect_true_refusal(offer, refusal)
       continue
     }
 
@@ -107,8 +157,20 @@ test "every award that's short has a true reason" (seed: u64) {
     for at, award in offer.awards {
       short = plan.shortfalls.first_where(short => short.award == award.name)
       expect (short is none) == (cents[at] == award.amount.units)
-      if short is some(found) { expect_true_reason(offer, cents, at, found.reason) }
+      some(found) = short else continue
+      expect found.amount == award.amount and found.paid.units == cents[at]
+      expect_true_reason_in(offer, plan.package, at, found.reason)
     }
+  }
+}
+
+test "when most awards are mandatory, a refusal blames the right one" (seed: u64) {
+  var rng = random.new(seed)
+  for award_count in 1..=5 {
+    var offer = model.random_offer(edit rng, award_count, steps: 4)
+    for edit award in offer.awards { award.mandatory = rng.below(5) > 0 }
+    student = Student { need: offer.need, costs: offer.costs, awards: offer.awards }
+    _ = optimize(student) catch NoPackage(refusal) { expect_true_refusal(offer, refusal) }
   }
 }
 
@@ -141,6 +203,12 @@ test "a mandatory award that leaves the student worse off gets a warning" {
   expect addition.warning == "Elks is mandatory, and it leaves the student $3,500.00 worse off."
 }
 
+test "a gain that stops short of the award's amount says what it now pays" {
+  team = Award { name: "Team", amount: 5000, excludes: ["Waiver"], mandatory: true }
+  addition = optimize(student_with([waiver, grant], [team])).additions[0]
+  expect addition.gains == [Gain { award: "Grant", before: 3000, after: 5000, gained: 2000 }]
+}
+
 test "an optional award displaces another only to raise the total" {
   equal = optimize(student_with([waiver], [Award { ..elks, amount: 7000 }])).additions[0]
   expect equal.paid == 0 and equal.losses.is_empty() and equal.reason is some(:costs(_))
@@ -165,6 +233,32 @@ fn plan_adding(offer: Offer, first: Int, end: Int) -> Plan? {
   optimize(student) catch NoPackage(_) { return none }
 }
 
+// The added award is the offer's last.
+fn expect_true_changes(offer: Offer, before: Package, after: Package, addition: Addition) {
+  last = offer.awards.size - 1
+  cents = cents_of(offer, after)
+  expect addition.award == offer.awards[last].name
+  expect (addition.reason is none) == (cents[last] == offer.awards[last].amount.units)
+  if addition.reason is some(reason) { expect_true_reason_in(offer, after, last, reason) }
+
+  var losses = List<Loss>(), gains = List<Gain>()
+  for at, cents_before in cents_of(offer, before)[..last] {
+    award = offer.awards[at].name
+    was = Usd.units(cents_before)
+    now = Usd.units(cents[at])
+    if now > was {
+      gains.push(Gain { award, before: was, after: now, gained: now - was })
+    }
+
+    if now >= was { continue }
+    reason = addition.losses.get(losses.size)?.reason else panic("a loss is missing")
+    expect_true_reason_in(offer, after, at, reason)
+    losses.push(Loss { award, before: was, after: now, lost: was - now, reason })
+  }
+
+  expect addition.losses == losses and addition.gains == gains
+}
+
 test "each addition gives the best total, and accounts for every cent" (seed: u64) {
   var rng = random.new(seed)
   whole_offer = model.random_offer(edit rng, 6, steps: 4)
@@ -184,11 +278,10 @@ test "each addition gives the best total, and accounts for every cent" (seed: u6
       == addition.paid
         + addition.gains.sum(gain => gain.gained)
         - addition.losses.sum(loss => loss.lost)
-    for earlier, was in cents_of(offer, before.package) {
-      loss = addition.losses.first_where(loss => loss.award == offer.awards[earlier].name)
-      expect (loss?.lost.units else 0) == max(was - cents[earlier], 0)
-      if loss is some(found) { expect_true_reason(offer, cents, earlier, found.reason) }
-    }
+    expect_true_changes(offer, before.package, after.package, addition)
+
+    // A later award doesn't rewrite what was said about an earlier one.
+    expect after.additions[..at - first] == before.additions
   }
 }
 
