@@ -1,3 +1,5 @@
+import random
+import ./model
 import ./terms { Cost }
 
 const offer = Offer {
@@ -39,4 +41,25 @@ test "payments stop at the need" {
   expect ledger.pay(0, 100) == 100
   expect ledger.pay(1, 100) == 20.5
   expect ledger.pay(2, 100) == 0
+}
+
+test "each payer gets all the room that the model finds, and nobody's total falls" (seed: u64) {
+  var rng = random.new(seed)
+  drawn = model.offer_with_many_costs(edit rng, 10)
+  eligible = drawn.awards.map(award => eligible_costs(drawn, award))
+  var ledger = Ledger(drawn, drawn.need, eligible), cents = List.filled(10, 0)
+  for _ in 0..20 {
+    payer = rng.below(10)
+    wanted = rng.below(4)
+    var raised = copy cents
+    raised[payer] += wanted
+    room = model.most_payable(drawn, raised) - cents.sum()
+    expect ledger.pay(payer, Usd.units(wanted)).units == room
+    cents[payer] += room
+  }
+
+  amounts = cents.map(paid => Usd.units(paid))
+  package = allocate(drawn, amounts)
+  expect package.amounts(drawn) == amounts
+  expect drawn.costs.all(cost => package.paid_toward(cost.category) <= cost.amount)
 }

@@ -30,6 +30,23 @@ pub fn random_offer(edit rng: random.Rng, award_count: Int, steps: Int, step: In
   Offer { need: Usd.units(rng.below(4 * steps * step)), costs, awards }
 }
 
+// An offer with many small costs. Each award may pay only one to three of them, so making room for
+// it often takes a long chain of moves.
+pub fn offer_with_many_costs(edit rng: random.Rng, award_count: Int) -> Offer {
+  var offer = random_offer(edit rng, award_count, steps: 3)
+  offer.need = Usd.units(rng.below(4 * award_count + 1))
+  offer.costs = List.filled_by(4 + rng.below(4), at => Cost { category: "cost {at}", amount: 0 })
+  for edit cost in offer.costs { cost.amount = Usd.units(rng.below(4)) }
+  for edit award in offer.awards {
+    var categories = offer.costs.map(cost => cost.category)
+    rng.shuffle(edit categories)
+    categories.truncate(1 + rng.below(3))
+    award.pays_for = categories
+  }
+
+  offer
+}
+
 // Every permitted way to give each award an amount, in cents.
 pub fn permitted_amounts(offer: Offer) -> List<List<Int>> {
   var ways: List<List<Int>> = [[]]

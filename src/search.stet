@@ -22,7 +22,7 @@ type Choice = open | taken | dropped
 data State { choices: List<Choice>, whole_paid: List<Usd> }
 
 // This limits memory. Forgetting states can only cost time.
-const max_remembered = 500_000
+const default_max_remembered = 500_000
 
 // Awards are known by their positions in the offer.
 type Search {
@@ -37,7 +37,11 @@ type Search {
 }
 
 // Returns the amounts of the best permitted package, or none if the mandatory awards allow none.
-pub fn best_amounts(offer: Offer, held: [Usd]) -> List<Usd>? {
+pub fn best_amounts(
+  offer: Offer,
+  held: [Usd],
+  max_remembered: Size = default_max_remembered,
+) -> List<Usd>? {
   search = Search(offer, held)
   var best: Candidate? = none, pending: List<List<Choice>> = [try search.first_choices()]
   var visited = Map<State, Usd>()
@@ -50,6 +54,7 @@ pub fn best_amounts(offer: Offer, held: [Usd]) -> List<Usd>? {
     }
 
     if not search.is_worth_visiting(choices, edit visited) { continue }
+    if visited.size > max_remembered { visited.clear() }
     award = search.order.first_where(at => choices[at] == :open)
       else panic("only an open award can break its terms")
     pending.push(without(choices, award))
@@ -109,7 +114,6 @@ fn Search.is_worth_visiting(self, choices: [Choice], edit visited: Map<State, Us
   }
 
   if visited.get(state) is some(kept_before) and kept_before >= kept { return false }
-  if visited.size == max_remembered { visited.clear() }
   visited[state] = kept
   true
 }

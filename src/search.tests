@@ -59,7 +59,15 @@ test "no awards, or no need, gives an empty package" {
 fn expect_best(offer: Offer, edit rng: random.Rng) {
   ways = model.permitted_amounts(offer)
   held = offer.awards.map(award => rng.below(2) * rng.below(award.amount.units + 1))
-  amounts = best_amounts(offer, held.map(cents => Usd.units(cents))) else {
+  held_amounts = held.map(cents => Usd.units(cents))
+  found = best_amounts(offer, held_amounts)
+
+  // Forgetting states, however often, doesn't change the answer.
+  for max_remembered in [0, 1, 3, 10] {
+    expect best_amounts(offer, held_amounts, max_remembered) == found
+  }
+
+  amounts = found else {
     expect ways.is_empty()
     return
   }
@@ -75,6 +83,12 @@ test "the amounts are the best of all that are permitted" (seed: u64) {
     offer = model.random_offer(edit rng, award_count, steps: 4)
     expect_best(offer, edit rng)
   }
+}
+
+test "the amounts are the best when there are many costs" (seed: u64) {
+  var rng = random.new(seed)
+  offer = model.offer_with_many_costs(edit rng, 7)
+  expect_best(offer, edit rng)
 }
 
 // Round whole awards seldom fit exactly, so the search runs long and meets the same states again.

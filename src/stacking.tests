@@ -139,28 +139,29 @@ fn expect_true_refusal(offer: Offer, refusal: NoPackage) {
   expect_true_reason(with_award, cents + [0], at, refusal.reason)
 }
 
+fn expect_true_shortfalls(offer: Offer) {
+  student = Student { need: offer.need, costs: offer.costs, awards: offer.awards }
+  plan = optimize(student) catch NoPackage(refusal) {
+    expect model.permitted_amounts(offer).is_empty()
+    expect_true_refusal(offer, refusal)
+    return
+  }
+
+  cents = cents_of(offer, plan.package)
+  for at, award in offer.awards {
+    short = plan.shortfalls.first_where(short => short.award == award.name)
+    expect (short is none) == (cents[at] == award.amount.units)
+    some(found) = short else continue
+    expect found.amount == award.amount and found.paid.units == cents[at]
+    expect_true_reason_in(offer, plan.package, at, found.reason)
+  }
+}
+
 test "every award that's short has a true reason" (seed: u64) {
   var rng = random.new(seed)
   for award_count in 0..=6 {
-    offer = model.random_offer(edit rng, award_count, steps: 4)
-    plan = optimize(Student {
-      need: offer.need,
-      costs: offer.costs,
-      awards: offer.awards,
-    }) catch NoPackage(refusal) {
-      expect model.permitted_amounts(offer).is_empty()
-      expect_true_refusal(offer, refusal)
-      continue
-    }
-
-    cents = cents_of(offer, plan.package)
-    for at, award in offer.awards {
-      short = plan.shortfalls.first_where(short => short.award == award.name)
-      expect (short is none) == (cents[at] == award.amount.units)
-      some(found) = short else continue
-      expect found.amount == award.amount and found.paid.units == cents[at]
-      expect_true_reason_in(offer, plan.package, at, found.reason)
-    }
+    expect_true_shortfalls(model.random_offer(edit rng, award_count, steps: 4))
+    expect_true_shortfalls(model.offer_with_many_costs(edit rng, award_count))
   }
 }
 
