@@ -1,5 +1,5 @@
 // Compares the packages before and after an award is added.
-import ./packages { Package, share_of }
+import ./packages { Package, share_of, total_of }
 import ./reasons { Reason }
 import ./terms { Award, Offer, Usd, dollars }
 
@@ -19,24 +19,64 @@ pub data Addition {
 pub data Loss { award: Text, before: Usd, after: Usd, lost: Usd, reason: Reason }
 pub data Gain { award: Text, before: Usd, after: Usd, gained: Usd }
 
+// The addition is a true account of going from `before` to `after`. The offer includes `added`.
+pub spec fn is_true_addition(
+  addition: Addition,
+  offer: Offer,
+  added: Award,
+  before: Package,
+  after: Package,
+) -> Bool {
+  addition.award == added.name
+    and addition.paid == share_of(after, added.name)
+    and addition.total_before == total_of(before)
+    and addition.total_after == total_of(after)
+    and addition.net_change == total_of(after) - total_of(before)
+    and (addition.warning is not none) == (added.mandatory and total_of(after) < total_of(before))
+    and are_the_losses(addition.losses, offer.awards, before, after)
+    and are_the_gains(addition.gains, offer.awards, added, before, after)
+}
+
+// Each award that pays less than it did is listed once, with what it lost, and no other is.
+spec fn are_the_losses(losses: [Loss], awards: [Award], before: Package, after: Package) -> Bool {
+  shrunk = awards.filter(award => share_of(after, award.name) < share_of(before, award.name))
+  losses.size == shrunk.size and every at, loss in losses {
+    loss.award == shrunk[at].name
+      and loss.before == share_of(before, loss.award)
+      and loss.after == share_of(after, loss.award)
+      and loss.lost == loss.before - loss.after
+  }
+}
+
+// The same for each earlier award that pays more.
+spec fn are_the_gains(
+  gains: [Gain],
+  awards: [Award],
+  added: Award,
+  before: Package,
+  after: Package,
+) -> Bool {
+  grown = awards.filter(
+    award => award.name != added.name and share_of(after, award.name) > share_of(before, award.name)
+  )
+  gains.size == grown.size and every at, gain in gains {
+    gain.award == grown[at].name
+      and gain.before == share_of(before, gain.award)
+      and gain.after == share_of(after, gain.award)
+      and gain.gained == gain.after - gain.before
+  }
+}
+
 // `offer` includes the added award, and `after` is its best package.
 pub fn compare(offer: Offer, added: Award, before: Package, after: Package) -> Addition {
-  claim result.total_before == before.total() and result.total_after == after.total()
-  claim result.net_change == after.total() - before.total()
-  claim (result.warning is not none) == (added.mandatory and after.total() < before.total())
-
-  // Every award that pays less than it did is listed with what it lost, and no other is.
-  claim every award in offer.awards {
-    if share_of(after, award.name) < share_of(before, award.name) {
-      any loss in result.losses { loss.award == award.name }
-    }
-  }
-
-  claim every loss in result.losses { is_true_loss(loss, before, after) }
+  claim is_true_addition(result, offer, added, before, after)
 
   shortfalls = reasons.shortfalls(offer, after)
   var losses = List<Loss>(), gains = List<Gain>()
-  for award in offer.awards {
+  for at, award in offer.awards {
+    invariant are_the_losses(losses, offer.awards[..at], before, after)
+    invariant are_the_gains(gains, offer.awards[..at], added, before, after)
+
     was = before.paid_by(award.name)
     now = after.paid_by(award.name)
     if now < was {
@@ -59,13 +99,6 @@ pub fn compare(offer: Offer, added: Award, before: Package, after: Package) -> A
     net_change,
     warning: warning(added, net_change),
   }
-}
-
-spec fn is_true_loss(loss: Loss, before: Package, after: Package) -> Bool {
-  loss.before == share_of(before, loss.award)
-    and loss.after == share_of(after, loss.award)
-    and loss.lost == loss.before - loss.after
-    and loss.lost > 0
 }
 
 fn reason_for(award: Award, shortfalls: [reasons.Shortfall]) -> Reason? {

@@ -24,12 +24,14 @@ pub fn Package.takes(self, award: Award) -> Bool { award.mandatory or @paid_by(a
 
 // The rules in the spec's words, for claims. They use none of the helpers that the search does.
 pub spec fn follows_rules(package: Package, offer: Offer) -> Bool {
-  package.payments.sum(payment => payment.amount) <= offer.need
+  total_of(package) <= offer.need
     and pays_no_cost_twice(package, offer)
     and pays_only_eligible_costs(package, offer)
     and keeps_to_amounts(package, offer)
     and keeps_to_exclusions(package, offer)
 }
+
+pub spec fn total_of(package: Package) -> Usd { package.payments.sum(payment => payment.amount) }
 
 pub spec fn share_of(package: Package, award: Str) -> Usd {
   package.payments.sum(payment => if payment.award == award { payment.amount } else { 0 })

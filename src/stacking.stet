@@ -1,8 +1,8 @@
 // Picks the best permitted combination of a student's scholarships. This is the library's front
 // door: build a Student, and pass it to `optimize`.
-import ./displacement { Addition }
+import ./displacement { Addition, is_true_addition }
 import ./ledger
-import ./packages { Package, follows_rules }
+import ./packages { Package, follows_rules, total_of }
 import ./reasons { Shortfall }
 import ./search
 import ./terms { Award, Offer, Student }
@@ -27,9 +27,21 @@ pub fn optimize(student: Student) -> Plan {
     accounts_for(result.additions, student.added, result.package)
   }
 
+  // The additions tell what really happened, starting from the package with nothing added.
+  claim if succeeds {
+    any history: History {
+      history.stages.size == student.added.size + 1
+        and tells(result.additions, history, student)
+        and history.stages[0].package == first_package(student)
+        and history.stages[student.added.size].package == result.package
+    }
+  }
+
   student.validate()
   var offer = Offer { need: student.need, costs: student.costs, awards: student.awards }
-  var package = best_package(offer, Package { payments: [] }), additions = List<Addition>()
+  var package = first_package(student), additions = List<Addition>()
+  spec first = package
+  spec var history = History { stages: [Stage { offer, package }] }
   for at, award in student.added {
     invariant offer.awards == student.awards + student.added[..at]
     invariant follows_rules(package, offer)
@@ -37,10 +49,14 @@ pub fn optimize(student: Student) -> Plan {
     // The additions so far lead up to the current package.
     invariant accounts_for(additions, student.added[..at], package)
 
+    invariant tells(additions, history, student)
+    invariant history.stages[0].package == first and history.stages[at].package == package
+
     offer.awards.push(award)
     after = package_after(offer, award, package)
     additions.push(displacement.compare(offer, award, package, after))
     package = after
+    spec history = History { stages: history.stages + [Stage { offer, package }] }
   }
 
   Plan { shortfalls: reasons.shortfalls(offer, package), package, additions }
@@ -53,7 +69,7 @@ spec fn accounts_for(additions: [Addition], added: [Award], package: Package) ->
     and (every at in 1..additions.size {
       additions[at].total_before == additions[at - 1].total_after
     })
-    and (if additions.last() is some(last) { last.total_after == package.total() })
+    and (if additions.last() is some(last) { last.total_after == total_of(package) })
     and every at, addition in additions {
       addition.net_change == addition.total_after - addition.total_before
         and (addition.warning is not none) == (addition.net_change < 0)
@@ -61,10 +77,39 @@ spec fn accounts_for(additions: [Addition], added: [Award], package: Package) ->
     }
 }
 
+// The stage before any award was added, and then the one after each.
+spec data History { stages: List<Stage> }
+spec data Stage { offer: Offer, package: Package }
+
+// Each stage offers one more of the added awards, and has a permitted package. Each addition is a
+// true account of the step from one stage to the next.
+spec fn tells(additions: [Addition], history: History, student: Student) -> Bool {
+  stages = history.stages
+  stages.size == additions.size + 1
+    and additions.size <= student.added.size
+    and (every count, stage in stages {
+      stage.offer.need == student.need
+        and stage.offer.costs == student.costs
+        and stage.offer.awards == student.awards + student.added[..count]
+        and follows_rules(stage.package, stage.offer)
+    })
+    and every at, addition in additions {
+      next = stages[at + 1]
+      is_true_addition(addition, next.offer, student.added[at], stages[at].package, next.package)
+    }
+}
+
+fn first_package(student: Student) -> Package {
+  offer = Offer { need: student.need, costs: student.costs, awards: student.awards }
+  best_package(offer, Package { payments: [] })
+}
+
 // An optional award that doesn't raise the total changes nothing.
 fn package_after(offer: Offer, added: Award, before: Package) -> Package {
   claim if succeeds { follows_rules(result, offer) }
-  claim if succeeds and not added.mandatory { result == before or result.total() > before.total() }
+  claim if succeeds and not added.mandatory {
+    result == before or total_of(result) > total_of(before)
+  }
 
   best = best_package(offer, before)
   if added.mandatory or best.total() > before.total() { best } else { checked(before, offer) }
