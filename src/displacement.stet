@@ -1,7 +1,7 @@
 // Compares the packages before and after an award is added.
-import ./packages { Package, share_of, total_of }
+import ./packages { Package, is_paid_by, share_of, shares_add_up, total_of }
 import ./reasons { Reason }
-import ./terms { Award, Offer, Usd, dollars }
+import ./terms { Award, Offer, Usd, dollars, have_distinct_names }
 
 // What came of adding one award. `net_change` is `paid`, plus the gains, less the losses.
 pub data Addition {
@@ -67,15 +67,34 @@ spec fn are_the_gains(
   }
 }
 
+// No cent is left unexplained.
+pub spec fn adds_up(addition: Addition) -> Bool {
+  addition.net_change
+    == addition.paid
+      + addition.gains.sum(gain => gain.gained)
+      - addition.losses.sum(loss => loss.lost)
+}
+
 // `offer` includes the added award, and `after` is its best package.
 pub fn compare(offer: Offer, added: Award, before: Package, after: Package) -> Addition {
-  claim is_true_addition(result, offer, added, before, after)
+  proved require have_distinct_names(offer.awards), offer.awards.last() == added
+  proved require is_paid_by(before, offer.awards[..offer.awards.size - 1]),
+    is_paid_by(after, offer.awards)
+  claim is_true_addition(result, offer, added, before, after) and adds_up(result)
 
+  prove share_of(before, added.name) == 0
+  proof shares_add_up(before, offer.awards)
+  proof shares_add_up(after, offer.awards)
   shortfalls = reasons.shortfalls(offer, after)
   var losses = List<Loss>(), gains = List<Gain>()
   for at, award in offer.awards {
     invariant are_the_losses(losses, offer.awards[..at], before, after)
     invariant are_the_gains(gains, offer.awards[..at], added, before, after)
+    invariant gains.sum(gain => gain.gained)
+        - losses.sum(loss => loss.lost)
+        + (if at == offer.awards.size { share_of(after, added.name) } else { 0 })
+      == offer.awards[..at].sum(done => share_of(after, done.name))
+        - offer.awards[..at].sum(done => share_of(before, done.name))
 
     was = before.paid_by(award.name)
     now = after.paid_by(award.name)

@@ -1,5 +1,5 @@
 // A package of aid, and the rules that it has to follow. Nothing here depends on how one is found.
-import ./terms { Amount, Award, Offer, Usd }
+import ./terms { Amount, Award, Offer, Usd, have_distinct_names }
 
 pub data Payment { award: Text, category: Text, amount: Amount }
 pub data Package { payments: List<Payment> }
@@ -99,4 +99,36 @@ fn Package.keeps_terms_of(self, award: Award, offer: Offer) -> Bool {
   if not @takes(award) { return true }
   award.least() <= @paid_by(award.name) <= award.amount
     and not offer.awards.any(other => award.excludes.has(other.name) and @takes(other))
+}
+
+pub spec fn is_paid_by(package: Package, awards: [Award]) -> Bool {
+  every payment in package.payments {
+    any award in awards { award.name == payment.award }
+  }
+}
+
+pub proof fn shares_add_up(package: Package, awards: [Award]) {
+  require have_distinct_names(awards), is_paid_by(package, awards)
+  claim awards.sum(award => share_of(package, award.name)) == total_of(package)
+
+  prove every payment in package.payments {
+    awards.sum(award => if payment.award == award.name { payment.amount.units } else { 0 })
+      == payment.amount.units
+  } by {
+    is_counted_once(payment, awards)
+  }
+
+  sum_by_rows_or_columns(
+    awards,
+    package.payments,
+    (award, payment) => if payment.award == award.name { payment.amount.units } else { 0 },
+    award => share_of(package, award.name).units,
+    payment => payment.amount.units,
+  )
+}
+
+proof fn is_counted_once(payment: Payment, awards: [Award]) {
+  require have_distinct_names(awards)
+  claim awards.sum(award => if payment.award == award.name { payment.amount.units } else { 0 })
+    == if awards.any(award => award.name == payment.award) { payment.amount.units } else { 0 }
 }

@@ -1,6 +1,6 @@
 // Picks the best permitted combination of a student's scholarships. This is the library's front
 // door: build a Student, and pass it to `optimize`.
-import ./displacement { Addition, is_true_addition }
+import ./displacement { Addition, adds_up, is_true_addition }
 import ./ledger
 import ./packages { Package, follows_rules, total_of }
 import ./reasons { Shortfall }
@@ -72,6 +72,7 @@ spec fn accounts_for(additions: [Addition], added: [Award], package: Package) ->
     and (if additions.last() is some(last) { last.total_after == total_of(package) })
     and every at, addition in additions {
       addition.net_change == addition.total_after - addition.total_before
+        and adds_up(addition)
         and (addition.warning is not none) == (addition.net_change < 0)
         and (added[at].mandatory or addition.net_change >= 0)
     }

@@ -73,8 +73,16 @@ pub Mistake is Shown {
   }
 }
 
+pub spec fn have_distinct_names(awards: [Award]) -> Bool {
+  every at, award in awards {
+    every earlier in 0..at { awards[earlier].name != award.name }
+  }
+}
+
 // Fails with the first mistake in the student's file.
 pub fn Student.validate(self) {
+  claim if succeeds { have_distinct_names(@awards + @added) }
+
   awards = @awards + @added
   categories = @costs.map(cost => cost.category)
   names = awards.map(award => award.name)
@@ -102,6 +110,12 @@ fn Award.validate(self, categories: [Text], names: [Text]) {
 
 // "Tuition" repeats "tuition ", since keeping both would let the same cost be paid twice.
 fn first_repeat(names: [Text]) -> Text? {
+  claim if result is none {
+    every at, name in names {
+      every earlier in 0..at { names[earlier] != name }
+    }
+  }
+
   var seen = Set<Text>()
   for name in names {
     if not seen.add(unicode.name_key(name)) { return name }
