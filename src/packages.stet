@@ -24,11 +24,14 @@ pub fn Package.takes(self, award: Award) -> Bool { award.mandatory or @paid_by(a
 
 // The rules in the spec's words, for claims. They use none of the helpers that the search does.
 pub spec fn follows_rules(package: Package, offer: Offer) -> Bool {
+  fits(package, offer) and keeps_to_amounts(package, offer) and keeps_to_exclusions(package, offer)
+}
+
+// The rules about the need and the costs.
+pub spec fn fits(package: Package, offer: Offer) -> Bool {
   total_of(package) <= offer.need
     and pays_no_cost_twice(package, offer)
-    and pays_only_eligible_costs(package, offer)
-    and keeps_to_amounts(package, offer)
-    and keeps_to_exclusions(package, offer)
+    and every payment in package.payments { is_eligible(payment, offer) }
 }
 
 pub spec fn total_of(package: Package) -> Usd { package.payments.sum(payment => payment.amount) }
@@ -51,13 +54,14 @@ spec fn pays_no_cost_twice(package: Package, offer: Offer) -> Bool {
   }
 }
 
-spec fn pays_only_eligible_costs(package: Package, offer: Offer) -> Bool {
-  every payment in package.payments {
-    (any cost in offer.costs { cost.category == payment.category }) and any award in offer.awards {
-      award.name == payment.award
-        and if award.pays_for is some(categories) { categories.has(payment.category) }
-    }
+pub spec fn is_eligible(payment: Payment, offer: Offer) -> Bool {
+  (any cost in offer.costs { cost.category == payment.category }) and any award in offer.awards {
+    award.name == payment.award and may_go_toward(award, payment.category)
   }
+}
+
+pub spec fn may_go_toward(award: Award, category: Str) -> Bool {
+  if award.pays_for is some(categories) { categories.has(category) }
 }
 
 spec fn keeps_to_amounts(package: Package, offer: Offer) -> Bool {
