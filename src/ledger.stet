@@ -1,7 +1,8 @@
 // Decides which payer pays which cost. It's a maximum flow that's built up one payer at a time: to
 // make room for a payer, others are moved to different costs, but their totals never go down.
-import ./packages { Package, Payment }
-import ./terms { Amount, Award, Offer, Usd }
+import ./ceilings { Shares, ceiling, package_is_payable, shares_of, total_within }
+import ./packages { Package, Payment, fits, may_go_toward, share_of, shares_add_up, total_of }
+import ./terms { Amount, Award, Offer, Usd, have_distinct_names }
 
 // Payers and costs are known by their positions.
 pub type Ledger {
@@ -9,6 +10,10 @@ pub type Ledger {
   need_left: Usd,
   unpaid: List<Usd>,  // What's left of each cost.
   paid: List<Usd>,    // What each payer pays toward each cost, with a row for each payer.
+
+  // The costs where a search found no room. No later move can make any, so they're not searched
+  // again. They also give the ceiling that shows that the ledger has paid all that can be paid.
+  pub readonly is_full: List<Bool>,
 }
 
 // One link of a chain of moves: `payer` pays more of `cost`. Unless it's the first link, the payer
@@ -16,6 +21,10 @@ pub type Ledger {
 data Move { payer: Size, cost: Size, previous: Size? }
 
 pub fn eligible_costs(offer: Offer, award: Award) -> List<Size> {
+  claim every at, cost in offer.costs {
+    if may_go_toward(award, cost.category) { result.has(at) }
+  }
+
   var eligible = List<Size>()
   for at, cost in offer.costs {
     if award.may_pay(cost.category) { eligible.push(at) }
@@ -30,6 +39,7 @@ pub fn Ledger.new(offer: Offer, need: Amount, eligible: [List<Size>]) -> Ledger 
     need_left: need,
     unpaid: offer.costs.map(cost => cost.amount),
     paid: List.filled(eligible.size * offer.costs.size, Usd.units(0)),
+    is_full: List.filled(offer.costs.size, false),
   }
 }
 
@@ -49,10 +59,11 @@ pub fn Ledger.pay(edit self, payer: Size, wanted: Usd) -> Usd {
 fn Ledger.cell(self, payer: Size, cost: Size) -> Int { payer * @unpaid.size + cost }
 
 // Searches breadth first for a cost that isn't fully paid. The last move is the one that reaches
-// it.
-fn Ledger.find_room(self, payer: Size) -> List<Move>? {
-  var moves = List<Move>(), is_reached = List.filled(@unpaid.size, false)
+// it. If there's none, all the costs that it reached are full.
+fn Ledger.find_room(edit self, payer: Size) -> List<Move>? {
+  var moves = List<Move>(), is_reached = copy @is_full
   for cost in @eligible[payer] {
+    if is_reached[cost] { continue }
     is_reached[cost] = true
     moves.push(Move { payer, cost, previous: none })
     if @unpaid[cost] > 0 { return moves }
@@ -74,6 +85,7 @@ fn Ledger.find_room(self, payer: Size) -> List<Move>? {
     next += 1
   }
 
+  @is_full = is_reached
   none
 }
 
@@ -105,12 +117,52 @@ fn Ledger.paying(offer: Offer, eligible: [List<Size>], amounts: [Usd]) -> Ledger
   ledger
 }
 
-// How much `award` could pay on top of these amounts, if they're moved among costs to suit it.
-pub fn room_for(offer: Offer, amounts: [Usd], award: Award) -> Usd {
-  var eligible = offer.awards.map(other => eligible_costs(offer, other))
-  eligible.push(eligible_costs(offer, award))
+// However the payments are moved among costs, the award at `payer` can't pay more than `room` on
+// top of its amount, unless another award pays less than its own.
+pub spec fn has_no_more_room(offer: Offer, amounts: [Usd], payer: Int, room: Usd) -> Bool {
+  require amounts.size == offer.awards.size, 0 <= payer < amounts.size
+
+  every other: Package {
+    shares = shares_of(other, offer).amounts
+    if fits(other, offer) and every at, amount in amounts { at == payer or shares[at] >= amount } {
+      shares[payer] <= amounts[payer] + room
+    }
+  }
+}
+
+// How much more the award at `payer` could pay, up to `wanted`, if the amounts are moved among
+// costs to suit it.
+pub fn room_for(offer: Offer, amounts: [Usd], payer: Size, wanted: Usd) -> Amount {
+  proved require have_distinct_names(offer.awards),
+    amounts.size == offer.awards.size,
+    payer < amounts.size
+  claim amounts.sum() + result <= offer.need
+  claim if result < wanted { has_no_more_room(offer, amounts, payer, result) }
+
+  eligible = offer.awards.map(award => eligible_costs(offer, award))
   var ledger = Ledger.paying(offer, eligible, amounts)
-  ledger.pay(offer.awards.size, award.amount)
+  room = ledger.pay(payer, wanted)
+
+  var limits: List<Amount> = amounts.map(amount => amount)
+  limits[payer] += wanted
+  if ceiling(offer, eligible, limits, ledger.is_full, offer.need) != amounts.sum() + room {
+    panic("the room doesn't match its ceiling")
+  }
+
+  prove every other: Package {
+    shares = shares_of(other, offer).amounts
+    if fits(other, offer) and every at, amount in amounts { at == payer or shares[at] >= amount } {
+      min(shares[payer], amounts[payer] + wanted) <= amounts[payer] + room
+    }
+  } by {
+    package_is_payable(other, offer, eligible)
+    shares = shares_of(other, offer).amounts
+    prove total_within(shares, limits) <= amounts.sum() + room
+    prove total_within(shares, limits)
+      == amounts.sum() - amounts[payer] + min(shares[payer], limits[payer])
+  }
+
+  room
 }
 
 // Shows which costs the awards pay, given an amount for each. The amounts have to fit together.

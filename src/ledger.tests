@@ -35,6 +35,12 @@ test "a payer gets only the room that's left in its costs" {
   expect ledger.pay(0, 1) == 0
 }
 
+test "the room for an award counts what others can be moved out of" {
+  expect room_for(offer, [100, 100, 0], 2, 100) == 60
+  expect room_for(offer, [100, 100, 50], 2, 50) == 10
+  expect room_for(offer, [100, 100, 0], 2, 25) == 25
+}
+
 test "payments stop at the need" {
   eligible = offer.awards.map(award => eligible_costs(offer, award))
   var ledger = Ledger(offer, 120.5, eligible)
@@ -56,6 +62,9 @@ test "each payer gets all the room that the model finds, and nobody's total fall
     room = model.most_payable(drawn, raised) - cents.sum()
     expect ledger.pay(payer, Usd.units(wanted)).units == room
     cents[payer] += room
+
+    limits: List<Amount> = raised.map(limit => Usd.units(limit))
+    expect ceiling(drawn, eligible, limits, ledger.is_full, drawn.need).units == cents.sum()
   }
 
   amounts = cents.map(paid => Usd.units(paid))

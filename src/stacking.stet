@@ -5,7 +5,7 @@ import ./ledger
 import ./packages { Package, follows_rules, total_of }
 import ./reasons { Shortfall }
 import ./search
-import ./terms { Award, Offer, Student }
+import ./terms { Award, Offer, Student, have_distinct_names }
 
 pub data Plan {
   package: Package,             // The best package, once every award has been added.
@@ -101,12 +101,15 @@ spec fn tells(additions: [Addition], history: History, student: Student) -> Bool
 }
 
 fn first_package(student: Student) -> Package {
+  proved require have_distinct_names(student.awards)
+
   offer = Offer { need: student.need, costs: student.costs, awards: student.awards }
   best_package(offer, Package { payments: [] })
 }
 
 // An optional award that doesn't raise the total changes nothing.
 fn package_after(offer: Offer, added: Award, before: Package) -> Package {
+  proved require have_distinct_names(offer.awards)
   claim if succeeds { follows_rules(result, offer) }
   claim if succeeds and not added.mandatory {
     result == before or total_of(result) > total_of(before)
@@ -117,6 +120,8 @@ fn package_after(offer: Offer, added: Award, before: Package) -> Package {
 }
 
 fn best_package(offer: Offer, held: Package) -> Package {
+  proved require have_distinct_names(offer.awards)
+
   amounts = search.best_amounts(offer, held.amounts(offer)) else fail reasons.why_no_package(offer)
   checked(ledger.allocate(offer, amounts), offer)
 }
