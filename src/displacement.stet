@@ -1,6 +1,6 @@
 // Compares the packages before and after an award is added.
 import ./packages { Package, is_paid_by, share_of, shares_add_up, total_of }
-import ./reasons { Reason }
+import ./reasons { Reason, is_true_reason }
 import ./terms { Award, Offer, Usd, dollars, have_distinct_names }
 
 // What came of adding one award. `net_change` is `paid`, plus the gains, less the losses.
@@ -35,6 +35,17 @@ pub spec fn is_true_addition(
     and (addition.warning is not none) == (added.mandatory and total_of(after) < total_of(before))
     and are_the_losses(addition.losses, offer.awards, before, after)
     and are_the_gains(addition.gains, offer.awards, added, before, after)
+    and (every loss in addition.losses { explains(loss.reason, loss.award, offer, after) })
+    and match addition.reason {
+      some(reason) => addition.paid != added.amount and explains(reason, added.name, offer, after)
+      none => addition.paid == added.amount
+    }
+}
+
+spec fn explains(reason: Reason, name: Str, offer: Offer, package: Package) -> Bool {
+  every at, award in offer.awards {
+    if award.name == name { is_true_reason(reason, offer, package, at) }
+  }
 }
 
 // Each award that pays less than it did is listed once, with what it lost, and no other is.
@@ -89,6 +100,7 @@ pub fn compare(offer: Offer, added: Award, before: Package, after: Package) -> A
   var losses = List<Loss>(), gains = List<Gain>()
   for at, award in offer.awards {
     invariant are_the_losses(losses, offer.awards[..at], before, after)
+    invariant every loss in losses { explains(loss.reason, loss.award, offer, after) }
     invariant are_the_gains(gains, offer.awards[..at], added, before, after)
     invariant gains.sum(gain => gain.gained)
         - losses.sum(loss => loss.lost)

@@ -1,7 +1,7 @@
 // Decides which payer pays which cost. It's a maximum flow that's built up one payer at a time: to
 // make room for a payer, others are moved to different costs, but their totals never go down.
 import ./ceilings { Shares, ceiling, package_is_payable, shares_of, total_within }
-import ./packages { Package, Payment, fits, may_go_toward, share_of, shares_add_up, total_of }
+import ./packages { Package, Payment, fits, is_paid_by, may_go_toward }
 import ./terms { Amount, Award, Offer, Usd, have_distinct_names }
 
 // Payers and costs are known by their positions.
@@ -167,6 +167,8 @@ pub fn room_for(offer: Offer, amounts: [Usd], payer: Size, wanted: Usd) -> Amoun
 
 // Shows which costs the awards pay, given an amount for each. The amounts have to fit together.
 pub fn allocate(offer: Offer, amounts: [Usd]) -> Package {
+  claim shares_of(result, offer).amounts == amounts and is_paid_by(result, offer.awards)
+
   eligible = offer.awards.map(award => eligible_costs(offer, award))
   ledger = Ledger.paying(offer, eligible, amounts)
   var payments = List<Payment>()
@@ -179,5 +181,7 @@ pub fn allocate(offer: Offer, amounts: [Usd]) -> Package {
     }
   }
 
-  Package { payments }
+  package = Package { payments }
+  if package.amounts(offer) != amounts { panic("the payments don't add up to the amounts") }
+  package
 }

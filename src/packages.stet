@@ -40,7 +40,7 @@ pub spec fn share_of(package: Package, award: Str) -> Usd {
   package.payments.sum(payment => if payment.award == award { payment.amount } else { 0 })
 }
 
-spec fn is_taken(package: Package, award: Award) -> Bool {
+pub spec fn is_taken(package: Package, award: Award) -> Bool {
   award.mandatory or share_of(package, award.name) > 0
 }
 
@@ -58,6 +58,14 @@ pub spec fn is_eligible(payment: Payment, offer: Offer) -> Bool {
   (any cost in offer.costs { cost.category == payment.category }) and any award in offer.awards {
     award.name == payment.award and may_go_toward(award, payment.category)
   }
+}
+
+pub spec fn least_of(award: Award) -> Usd {
+  if award.reducible { award.minimum } else { award.amount }
+}
+
+pub spec fn are_rivals(award: Award, other: Award) -> Bool {
+  award.excludes.has(other.name) or other.excludes.has(award.name)
 }
 
 pub spec fn may_go_toward(award: Award, category: Str) -> Bool {

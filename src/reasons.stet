@@ -1,7 +1,11 @@
 // Says why an award pays less than its full amount, or why there's no package at all.
 import json { Json }
-import ./ledger
-import ./packages { Package }
+import ./ceilings { shares_of }
+import ./ledger { has_no_more_room }
+import ./packages {
+  Package, Payment, are_rivals, is_paid_by, is_taken, least_of, may_go_toward, share_of,
+  shares_add_up, total_of,
+}
 import ./terms { Award, Offer, Usd, have_distinct_names }
 
 // What stops an award from paying more while the others keep their amounts. If several things do,
@@ -28,13 +32,73 @@ pub data NoPackage { award: Text, reason: Reason }
 
 const cent: Usd = 0.01
 
+// All that the reason says of the award at `at` is so, and it does stop that award from paying
+// more.
+pub spec fn is_true_reason(reason: Reason, offer: Offer, package: Package, at: Int) -> Bool {
+  require 0 <= at < offer.awards.size
+
+  award = offer.awards[at]
+  rivals = offer.awards.filter(other => are_rivals(award, other) and is_taken(package, other))
+  need_left = offer.need - total_of(package)
+  match reason {
+    :excluded(exclusion) =>
+      not rivals.is_empty() and exclusion.by == rivals.map(rival => rival.name)
+    :need(limit) => rivals.is_empty()
+      and is_too_little(limit.room, limit.least, award, package)
+      and limit.room == need_left
+    :costs(limit) => rivals.is_empty()
+      and is_too_little(limit.room, limit.least, award, package)
+      and limit.room < need_left
+      and has_no_more_room(offer, shares_of(package, offer).amounts, at, limit.room)
+      and limit.categories
+        == offer.costs.map(cost => cost.category).filter(category => may_go_toward(award, category))
+      and are_the_payers(limit.paid_by, package.payments, award)
+  }
+}
+
+spec fn is_too_little(room: Usd, least: Usd, award: Award, package: Package) -> Bool {
+  least == least_of(award)
+    and (room == 0 or (room > 0 and share_of(package, award.name) + room < least))
+}
+
+spec fn are_the_payers(names: [Text], payments: [Payment], award: Award) -> Bool {
+  relevant = payments.filter(payment => may_go_toward(award, payment.category))
+  (every payment in relevant { names.has(payment.award) }) and every name in names {
+    any payment in relevant { payment.award == name }
+  }
+}
+
+// Each award that isn't paid in full is listed once, with a true reason, and no other is.
+pub spec fn are_the_shortfalls(found: [Shortfall], offer: Offer, package: Package) -> Bool {
+  found.map(short => short.award)
+      == offer.awards
+        .filter(award => share_of(package, award.name) != award.amount)
+        .map(award => award.name)
+    and every short in found { is_true_shortfall(short, offer, package) }
+}
+
+spec fn is_true_shortfall(short: Shortfall, offer: Offer, package: Package) -> Bool {
+  short.paid == share_of(package, short.award) and every at, award in offer.awards {
+    if award.name == short.award {
+      short.amount == award.amount and is_true_reason(short.reason, offer, package, at)
+    }
+  }
+}
+
 // The package has to have the best total, or an award might be short for no reason.
 pub fn shortfalls(offer: Offer, package: Package) -> List<Shortfall> {
-  proved require have_distinct_names(offer.awards)
+  proved require have_distinct_names(offer.awards), is_paid_by(package, offer.awards)
+  claim are_the_shortfalls(result, offer, package)
 
   amounts = package.amounts(offer)
   var found = List<Shortfall>()
   for at, award in offer.awards {
+    invariant found.map(short => short.award)
+      == offer.awards[..at]
+        .filter(done => share_of(package, done.name) != done.amount)
+        .map(done => done.name)
+    invariant every short in found { is_true_shortfall(short, offer, package) }
+
     paid = amounts[at]
     if paid == award.amount { continue }
     smallest_raise = max(award.least() - paid, cent)
@@ -46,12 +110,34 @@ pub fn shortfalls(offer: Offer, package: Package) -> List<Shortfall> {
   found
 }
 
+// The award is mandatory, and the reason is true when it's offered beside the mandatory awards
+// before it, and each of those pays its least.
+pub spec fn is_true_refusal(refusal: NoPackage, offer: Offer) -> Bool {
+  any so_far: Offer {
+    at = so_far.awards.size - 1
+    so_far.need == offer.need
+      and so_far.costs == offer.costs
+      and so_far.awards.is_prefix_of(offer.awards.filter(award => award.mandatory))
+      and at >= 0
+      and so_far.awards[at].name == refusal.award
+      and any package: Package {
+        shares_of(package, so_far).amounts
+            == so_far.awards[..at].map(award => least_of(award)) + [0]
+          and is_true_reason(refusal.reason, so_far, package, at)
+      }
+  }
+}
+
 // Finds the mandatory award to blame, for an offer that has no permitted package.
 pub fn why_no_package(offer: Offer) -> NoPackage {
   proved require have_distinct_names(offer.awards)
+  claim is_true_refusal(result, offer)
 
   var so_far = Offer { ..offer, awards: [] }, amounts = List<Usd>()
-  for award in offer.awards {
+  for done, award in offer.awards {
+    invariant so_far.awards == offer.awards[..done].filter(earlier => earlier.mandatory)
+    invariant amounts == so_far.awards.map(earlier => least_of(earlier))
+
     if not award.mandatory { continue }
     at = amounts.size
     so_far.awards.push(award)
@@ -69,10 +155,12 @@ pub fn why_no_package(offer: Offer) -> NoPackage {
 
 // What stops the award at `at` from paying `raise` more. `amounts` are the package's, by award.
 fn obstacle(offer: Offer, package: Package, amounts: [Usd], at: Size, raise: Usd) -> Reason? {
-  proved require have_distinct_names(offer.awards),
-    amounts.size == offer.awards.size,
-    at < amounts.size
+  proved require have_distinct_names(offer.awards), is_paid_by(package, offer.awards)
+  proved require amounts == shares_of(package, offer).amounts, at < amounts.size
+  proved require raise <= max(least_of(offer.awards[at]) - amounts[at], cent)
+  claim if result is some(reason) { is_true_reason(reason, offer, package, at) }
 
+  proof shares_add_up(package, offer.awards)
   award = offer.awards[at]
   rivals = offer.awards.filter(other => award.conflicts_with(other) and package.takes(other))
   if not rivals.is_empty() {
@@ -84,10 +172,19 @@ fn obstacle(offer: Offer, package: Package, amounts: [Usd], at: Size, raise: Usd
   if room == offer.need - package.total() { return :need(NeedLimit { room, least: award.least() }) }
 
   categories = offer.costs.map(cost => cost.category).filter(category => award.may_pay(category))
-  var paid_by = Set<Text>()
-  for payment in package.payments {
-    if award.may_pay(payment.category) { paid_by.add(payment.award) }
+  :costs(CostLimit { room, least: award.least(), categories, paid_by: payers_for(award, package) })
+}
+
+// The awards that pay any of the costs that this one may.
+fn payers_for(award: Award, package: Package) -> List<Text> {
+  claim are_the_payers(result, package.payments, award)
+
+  var payers = List<Text>()
+  for at, payment in package.payments {
+    invariant are_the_payers(payers, package.payments[..at], award)
+
+    if award.may_pay(payment.category) { payers.push_unique(payment.award) }
   }
 
-  :costs(CostLimit { room, least: award.least(), categories, paid_by: paid_by.keys() })
+  payers
 }

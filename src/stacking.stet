@@ -3,7 +3,7 @@
 import ./displacement { Addition, adds_up, is_true_addition }
 import ./ledger
 import ./packages { Package, follows_rules, total_of }
-import ./reasons { Shortfall }
+import ./reasons { Shortfall, are_the_shortfalls }
 import ./search
 import ./terms { Award, Offer, Student, have_distinct_names }
 
@@ -15,12 +15,15 @@ pub data Plan {
 
 // Fails with a Mistake in the student's file, or with NoPackage if a mandatory award can't be paid.
 pub fn optimize(student: Student) -> Plan {
+  spec whole_offer = Offer {
+    need: student.need,
+    costs: student.costs,
+    awards: student.awards + student.added,
+  }
+
+  claim if succeeds { follows_rules(result.package, whole_offer) }
   claim if succeeds {
-    follows_rules(result.package, Offer {
-      need: student.need,
-      costs: student.costs,
-      awards: student.awards + student.added,
-    })
+    are_the_shortfalls(result.shortfalls, whole_offer, result.package)
   }
 
   claim if succeeds {
