@@ -48,6 +48,11 @@ pub fn Ledger.pay(edit self, payer: Size, wanted: Usd) -> Usd {
   limit = min(wanted, @need_left)
   var left = limit
   while left > 0 {
+    if @eligible[payer].first_where(cost => @unpaid[cost] > 0) is some(cost) {
+      left -= @make_moves([Move { payer, cost, previous: none }], left)
+      continue
+    }
+
     moves = @find_room(payer) else break
     left -= @make_moves(moves, left)
   }
@@ -58,15 +63,14 @@ pub fn Ledger.pay(edit self, payer: Size, wanted: Usd) -> Usd {
 
 fn Ledger.cell(self, payer: Size, cost: Size) -> Int { payer * @unpaid.size + cost }
 
-// Searches breadth first for a cost that isn't fully paid. The last move is the one that reaches
-// it. If there's none, all the costs that it reached are full.
+// For a payer whose own costs are all paid, searches breadth first for a cost that isn't. The last
+// move is the one that reaches it. If there's none, all the costs that it reached are full.
 fn Ledger.find_room(edit self, payer: Size) -> List<Move>? {
   var moves = List<Move>(), is_reached = copy @is_full
   for cost in @eligible[payer] {
     if is_reached[cost] { continue }
     is_reached[cost] = true
     moves.push(Move { payer, cost, previous: none })
-    if @unpaid[cost] > 0 { return moves }
   }
 
   var next: Size = 0

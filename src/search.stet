@@ -1,7 +1,11 @@
 // Chooses an amount for each award, by branch and bound. The search is exact, since an approximate
 // one could do worse when it's offered one more award.
+import ./ceilings { Shares, ceiling, is_payable, lists_costs, total_within }
 import ./ledger { Ledger, eligible_costs }
+import ./packages { are_rivals, least_of }
 import ./terms { Amount, Award, Offer, Usd }
+
+part proofs/search
 
 // Packages are compared by these fields, in order.
 data Score {
@@ -35,6 +39,10 @@ type Search {
   group_count: Size,
   order: List<Size>,  // The order of deciding: a group at a time, which keeps the states few.
 }
+  claim lists_costs(@eligible, @offer)
+  claim every shares: Shares {
+    if is_permitted(shares.amounts, @offer, @eligible) { shares.amounts.sum() <= @max_total }
+  }
 
 // Returns the amounts of the best permitted package, or none if the mandatory awards allow none.
 pub fn best_amounts(
@@ -86,19 +94,43 @@ fn Search.new(offer: Offer, held: [Usd]) -> Search {
 // If whole awards are all multiples of $250, they can't fill a need of $10,100. Knowing that lets
 // the search stop at $10,000, where it would otherwise go on trying for the rest.
 fn max_total(offer: Offer, eligible: [List<Size>]) -> Amount {
-  var ledger = Ledger(offer, offer.need, eligible), payable: Usd = 0
-  var step = 0, reducible: Usd = 0
+  proved require eligible.size == offer.awards.size
+  claim every shares: Shares {
+    if is_permitted(shares.amounts, offer, eligible) { shares.amounts.sum() <= result }
+  }
+
+  var ledger = Ledger(offer, offer.need, eligible), step = 0, reducible: Usd = 0
   for at, award in offer.awards {
-    payable += ledger.pay(at, award.amount)
+    invariant are_round(offer.awards[..at], step)
+    invariant reducible == min(offer.need, reducible_total(offer.awards[..at]))
+
+    _ = ledger.pay(at, award.amount)
     if award.reducible {
       reducible += min(award.amount, offer.need - reducible)
     } else {
+      proof divisor_keeps_round(offer.awards[..at], step, step.gcd(award.amount.units))
       step = step.gcd(award.amount.units)
     }
   }
 
+  limits = offer.awards.map(award => award.amount)
+  payable = ceiling(offer, eligible, limits, ledger.is_full, offer.need)
+  prove every shares: Shares {
+    if is_permitted(shares.amounts, offer, eligible) { shares.amounts.sum() <= payable }
+  } by {
+    prove total_within(shares.amounts, limits) == shares.amounts.sum()
+  }
+
   if step == 0 { return payable }
   remainder = Usd.units(payable.units % step)
+  prove every shares: Shares {
+    if is_permitted(shares.amounts, offer, eligible) {
+      shares.amounts.sum() <= payable - remainder + reducible
+    }
+  } by {
+    odd_part_is_reducible(shares.amounts, offer.awards, step)
+  }
+
   payable - remainder + min(remainder, reducible)
 }
 
@@ -170,14 +202,25 @@ fn Round.goal(self, award: Award, held: Usd) -> Usd {
 // package with these choices scores higher. Returns none if the taken awards don't fit.
 //
 // A ledger never takes back what it has given, and reaches the same total in any order. So paying
-// in order of preference gives the best score.
+// in order of preference gives the best score. The ledger isn't proved, so both kinds of answer are
+// checked against the ceiling of its full costs.
 fn Search.relax(self, choices: [Choice]) -> Candidate? {
+  claim if result is some(relaxed) { relaxed.amounts.sum() == relaxed.score.total }
+  claim every shares: Shares {
+    if @allows(choices, shares.amounts) {
+      result is some(relaxed) and shares.amounts.sum() <= relaxed.score.total
+    }
+  }
+
   var ledger = Ledger(@offer, @max_total, @eligible)
-  var amounts = List.filled(choices.size, Usd.units(0))
+  var amounts = List.filled(@offer.awards.size, Usd.units(0))
   for at, award in @offer.awards {
     if choices[at] != :taken { continue }
     amounts[at] = ledger.pay(at, award.least())
-    if amounts[at] < award.least() { return none }
+    if amounts[at] < award.least() {
+      if not @rules_out(choices, ledger.is_full) { panic("the taken awards may fit after all") }
+      return none
+    }
   }
 
   for round in Round.all {
@@ -188,10 +231,58 @@ fn Search.relax(self, choices: [Choice]) -> Candidate? {
     }
   }
 
-  Candidate { score: @score(amounts), amounts }
+  score = @score(amounts)
+  if score.total != @highest_total(choices, ledger.is_full) {
+    panic("the total doesn't match its ceiling")
+  }
+
+  Candidate { score, amounts }
+}
+
+// Whether the full costs show that the taken awards can't all pay their least.
+fn Search.rules_out(self, choices: [Choice], is_full: [Bool]) -> Bool {
+  claim every shares: Shares {
+    if result { not @allows(choices, shares.amounts) }
+  }
+
+  floors: List<Amount> = List.filled_by(@eligible.size, at => if choices[at] == :taken {
+    @offer.awards[at].least()
+  } else {
+    0
+  })
+
+  prove every shares: Shares {
+    if @allows(choices, shares.amounts) { total_within(shares.amounts, floors) == floors.sum() }
+  }
+
+  floors.sum(floor => i128(floor.units))
+    > ceiling(@offer, @eligible, floors, is_full, @max_total).units
+}
+
+// No package with these choices pays more than this.
+fn Search.highest_total(self, choices: [Choice], is_full: [Bool]) -> Usd {
+  claim every shares: Shares {
+    if @allows(choices, shares.amounts) { shares.amounts.sum() <= result }
+  }
+
+  limits: List<Amount> = List.filled_by(@eligible.size, at => if choices[at] == :dropped {
+    0
+  } else {
+    @offer.awards[at].amount
+  })
+
+  prove every shares: Shares {
+    if @allows(choices, shares.amounts) {
+      total_within(shares.amounts, limits) == shares.amounts.sum()
+    }
+  }
+
+  ceiling(@offer, @eligible, limits, is_full, @max_total)
 }
 
 fn Search.score(self, amounts: [Usd]) -> Score {
+  claim if amounts.size == @offer.awards.size { result.total == amounts.sum() }
+
   var score = Score { total: 0, mandatory: 0, kept: 0, kept_whole: 0 }
   for at, award in @offer.awards {
     kept = min(amounts[at], @held[at])

@@ -113,3 +113,16 @@ test "a reducible award still counts toward the odd part of the need" {
   expect best_for(7600, [big, small, other, topping]) == [0, 4000, 3500, 30]
   expect best_for(7520, [big, small, other, topping]) == [0, 4000, 3500, 20]
 }
+
+test "the checks on the ledger pass only what its full costs show" {
+  costs = [Cost { category: "tuition", amount: 10_000 }, Cost { category: "books", amount: 7000 }]
+  awards = [Award { ..big, pays_for: ["books"] }, Award { ..small, pays_for: ["books"] }, other]
+  offer = Offer { need: 20_000, costs, awards }
+  held: List<Usd> = [0, 0, 0]
+  search = Search(offer, held)
+  expect search.highest_total([:open, :open, :dropped], [false, true]) == 7000
+  expect search.highest_total([:open, :open, :dropped], [false, false]) == 10_000
+  expect search.rules_out([:taken, :taken, :open], [false, true])
+  expect not search.rules_out([:taken, :taken, :open], [false, false])
+  expect not search.rules_out([:taken, :open, :taken], [false, true])
+}
