@@ -1,9 +1,12 @@
 // Chooses an amount for each award, by branch and bound. The search is exact, since an approximate
 // one could do worse when it's offered one more award.
-import ./ceilings { Shares, ceiling, is_payable, lists_costs, total_within }
+import ./ceilings {
+  Shares, ceiling, confined_total, is_confined, is_payable, lists_costs, package_is_payable,
+  shares_of, total_within,
+}
 import ./ledger { Ledger, eligible_costs }
-import ./packages { are_rivals, least_of }
-import ./terms { Amount, Award, Offer, Usd }
+import ./packages { Package, are_rivals, follows_rules, least_of, total_of }
+import ./terms { Amount, Award, Offer, Usd, have_distinct_names }
 
 part proofs/search
 
@@ -39,7 +42,14 @@ type Search {
   group_count: Size,
   order: List<Size>,  // The order of deciding: a group at a time, which keeps the states few.
 }
-  claim lists_costs(@eligible, @offer)
+  claim lists_costs(@eligible, @offer), @rivals.size == @group_of.size == @offer.awards.size
+  claim every at, award in @offer.awards {
+    every other_at, other in @offer.awards {
+      @rivals[at].has(other_at) == are_rivals(award, other)
+        and if @group_of[at] == @group_of[other_at] { @eligible[at] == @eligible[other_at] }
+    }
+  }
+  claim every group in @group_of { group < @group_count }
   claim every shares: Shares {
     if is_permitted(shares.amounts, @offer, @eligible) { shares.amounts.sum() <= @max_total }
   }
@@ -50,26 +60,66 @@ pub fn best_amounts(
   held: [Usd],
   max_remembered: Size = default_max_remembered,
 ) -> List<Usd>? {
+  proved require have_distinct_names(offer.awards)
+  claim every other: Package {
+    if follows_rules(other, offer) { result is some(amounts) and total_of(other) <= amounts.sum() }
+  }
+
   search = Search(offer, held)
-  var best: Candidate? = none, pending: List<List<Choice>> = [try search.first_choices()]
+  prove every other: Package {
+    if follows_rules(other, offer) {
+      is_permitted_for(search, shares_of(other, offer).amounts)
+        and shares_of(other, offer).amounts.sum() == total_of(other)
+    }
+  } by {
+    package_is_permitted(other, offer, search.eligible)
+  }
+
+  search.best(max_remembered)?.amounts
+}
+
+fn Search.best(self, max_remembered: Size) -> Candidate? {
+  claim if result is some(found) { found.amounts.sum() == found.score.total }
+  claim every shares: Shares {
+    if is_permitted_for(self, shares.amounts) { is_matched(shares.amounts, result) }
+  }
+
+  var best: Candidate? = none, pending: List<List<Choice>> = [try @first_choices()]
   var visited = Map<State, Usd>()
   while pending.pop() is some(choices) {
-    relaxed = search.relax(choices) else continue
+    invariant every waiting in pending { waiting.size == @offer.awards.size }
+    invariant if best is some(found) { found.amounts.sum() == found.score.total }
+
+    // Whatever beats the best so far is still to come.
+    invariant every shares: Shares {
+      if is_permitted_for(self, shares.amounts) and not is_matched(shares.amounts, best) {
+        @will_reach(pending, visited, shares.amounts)
+      }
+    }
+
+    relaxed = @relax(choices) else continue
     if best is some(found) and relaxed.score <= found.score { continue }
-    if search.keeps_terms(relaxed.amounts) {
+    if @keeps_terms(relaxed.amounts) {
       best = relaxed
       continue
     }
 
-    if not search.is_worth_visiting(choices, edit visited) { continue }
+    spec before = visited
+    if not @is_worth_visiting(choices, edit visited) {
+      proof skipping_loses_nothing(self, choices, visited)
+      continue
+    }
+
     if visited.size > max_remembered { visited.clear() }
-    award = search.order.first_where(at => choices[at] == :open)
+    award = @order.first_where(at => choices[at] == :open)
       else panic("only an open award can break its terms")
+    taken = @taking(choices, award)
+    proof branching_loses_nothing(self, pending, choices, award, taken, before, visited)
     pending.push(without(choices, award))
-    pending.push(search.taking(choices, award))
+    pending.push(taken)
   }
 
-  (try best).amounts
+  best
 }
 
 fn Search.new(offer: Offer, held: [Usd]) -> Search {
@@ -136,9 +186,27 @@ fn max_total(offer: Offer, eligible: [List<Size>]) -> Amount {
 
 // Returns false if the search has been in the same state before, and had kept at least as much.
 fn Search.is_worth_visiting(self, choices: [Choice], edit visited: Map<State, Usd>) -> Bool {
+  proved require choices.size == @offer.awards.size
+  claim every state, _ in visited { (old visited).has(state) or @is_state_of(state, choices) }
+  claim if not result {
+    identical(visited, old visited) and any state, _ in visited { @is_state_of(state, choices) }
+  }
+
   var state = State { choices, whole_paid: List.filled(@group_count, Usd.units(0)) }
   var kept: Usd = 0
   for at, award in @offer.awards {
+    invariant state.choices.size == choices.size and state.whole_paid.size == @group_count
+    invariant every other, choice in choices {
+      state.choices[other]
+        == if other < at and is_taken_whole(choice, @offer.awards[other]) {
+          :dropped
+        } else {
+          choice
+        }
+    }
+
+    invariant every group, paid in state.whole_paid { paid == @whole_total(choices, group, at) }
+
     if choices[at] != :taken or award.reducible { continue }
     state.choices[at] = :dropped
     state.whole_paid[@group_of[at]] += award.amount
@@ -151,6 +219,8 @@ fn Search.is_worth_visiting(self, choices: [Choice], edit visited: Map<State, Us
 }
 
 fn positions<T>(items: [T], is_wanted: fn(T) -> Bool) -> List<Size> {
+  claim every at, item in items { result.has(at) == is_wanted(item) }
+
   var found = List<Size>()
   for at, item in items {
     if is_wanted(item) { found.push(at) }
@@ -162,20 +232,43 @@ fn positions<T>(items: [T], is_wanted: fn(T) -> Bool) -> List<Size> {
 // Takes the mandatory awards, and those that can't be in the way because they can shrink to nothing
 // and exclude nothing. Returns none if one mandatory award excludes another.
 fn Search.first_choices(self) -> List<Choice>? {
+  claim if result is some(choices) { choices.size == @offer.awards.size }
+  claim every shares: Shares {
+    if is_permitted_for(self, shares.amounts) {
+      result is some(choices) and @leads_to(choices, shares.amounts)
+    }
+  }
+
   var choices = List.filled(@offer.awards.size, Choice.open)
   for at, award in @offer.awards {
+    invariant choices.size == @offer.awards.size
+    invariant every shares: Shares {
+      if is_permitted_for(self, shares.amounts) { @agrees(choices, shares.amounts) }
+    }
+
     if award.mandatory or (award.least() == 0 and @rivals[at].is_empty()) {
       if choices[at] == :dropped { return none }
       choices = @taking(choices, at)
     }
   }
 
+  prove every shares: Shares {
+    if is_permitted_for(self, shares.amounts) { @leads_to(choices, shares.amounts) }
+  } by {
+    agreeing_choices_lead_on(self, choices, shares.amounts)
+  }
+
   choices
 }
 
 fn Search.taking(self, take choices: List<Choice>, award: Size) -> List<Choice> {
+  claim @takes(old choices, award, result)
+
   choices[award] = :taken
-  for rival in @rivals[award] { choices[rival] = :dropped }
+  for rival in @rivals[award] {
+    if choices[rival] == :open { choices[rival] = :dropped }
+  }
+
   choices
 }
 
@@ -207,9 +300,21 @@ fn Round.goal(self, award: Award, held: Usd) -> Usd {
 fn Search.relax(self, choices: [Choice]) -> Candidate? {
   claim if result is some(relaxed) { relaxed.amounts.sum() == relaxed.score.total }
   claim every shares: Shares {
-    if @allows(choices, shares.amounts) {
+    if is_permitted_for(self, shares.amounts) and @leads_to(choices, shares.amounts) {
       result is some(relaxed) and shares.amounts.sum() <= relaxed.score.total
     }
+  }
+
+  prove every shares: Shares {
+    if is_permitted_for(self, shares.amounts) and @leads_to(choices, shares.amounts) {
+      any alike: Shares {
+        @allows(choices, alike.amounts) and alike.amounts.sum() == shares.amounts.sum()
+      }
+    }
+  } by {
+    settled_is_allowed(self, choices, shares.amounts)
+    alike = Shares { amounts: @settled(choices, shares.amounts) }
+    prove @allows(choices, alike.amounts)
   }
 
   var ledger = Ledger(@offer, @max_total, @eligible)
