@@ -1,6 +1,8 @@
 // A package of aid, and the rules that it has to follow. Nothing here depends on how one is found.
 import ./terms { Amount, Award, Offer, Usd, have_distinct_names }
 
+part proofs/packages
+
 pub data Payment { award: Text, category: Text, amount: Amount }
 pub data Package { payments: List<Payment> }
 
@@ -25,6 +27,17 @@ pub fn Package.takes(self, award: Award) -> Bool { award.mandatory or @paid_by(a
 // The rules in the spec's words, for claims. They use none of the helpers that the search does.
 pub spec fn follows_rules(package: Package, offer: Offer) -> Bool {
   fits(package, offer) and keeps_to_amounts(package, offer) and keeps_to_exclusions(package, offer)
+}
+
+// The package is permitted, and no permitted package gives more.
+pub spec fn is_best(package: Package, offer: Offer) -> Bool {
+  follows_rules(package, offer) and every other: Package {
+    if follows_rules(other, offer) { total_of(other) <= total_of(package) }
+  }
+}
+
+pub spec fn permits_nothing(offer: Offer) -> Bool {
+  every package: Package { not follows_rules(package, offer) }
 }
 
 // The rules about the need and the costs.
@@ -117,30 +130,4 @@ pub spec fn is_paid_by(package: Package, awards: [Award]) -> Bool {
   every payment in package.payments {
     any award in awards { award.name == payment.award }
   }
-}
-
-pub proof fn shares_add_up(package: Package, awards: [Award]) {
-  require have_distinct_names(awards), is_paid_by(package, awards)
-  claim awards.sum(award => share_of(package, award.name)) == total_of(package)
-
-  prove every payment in package.payments {
-    awards.sum(award => if payment.award == award.name { payment.amount.units } else { 0 })
-      == payment.amount.units
-  } by {
-    is_counted_once(payment, awards)
-  }
-
-  sum_by_rows_or_columns(
-    awards,
-    package.payments,
-    (award, payment) => if payment.award == award.name { payment.amount.units } else { 0 },
-    award => share_of(package, award.name).units,
-    payment => payment.amount.units,
-  )
-}
-
-proof fn is_counted_once(payment: Payment, awards: [Award]) {
-  require have_distinct_names(awards)
-  claim awards.sum(award => if payment.award == award.name { payment.amount.units } else { 0 })
-    == if awards.any(award => award.name == payment.award) { payment.amount.units } else { 0 }
 }

@@ -2,8 +2,11 @@
 // door: build a Student, and pass it to `optimize`.
 import ./displacement { Addition, adds_up, is_true_addition }
 import ./ledger
-import ./packages { Package, follows_rules, total_of }
-import ./reasons { Shortfall, are_the_shortfalls }
+import ./packages {
+  Package, follows_rules, is_best, more_awards_permit_nothing, permits_nothing, shares_add_up,
+  total_of,
+}
+import ./reasons { NoPackage, Shortfall, are_the_shortfalls, is_true_refusal }
 import ./search
 import ./terms { Award, Offer, Student, have_distinct_names }
 
@@ -21,7 +24,11 @@ pub fn optimize(student: Student) -> Plan {
     awards: student.awards + student.added,
   }
 
-  claim if succeeds { follows_rules(result.package, whole_offer) }
+  claim if succeeds { is_best(result.package, whole_offer) }
+  claim if fails NoPackage(refusal) {
+    permits_nothing(whole_offer) and is_true_refusal(refusal, whole_offer)
+  }
+
   claim if succeeds {
     are_the_shortfalls(result.shortfalls, whole_offer, result.package)
   }
@@ -42,12 +49,13 @@ pub fn optimize(student: Student) -> Plan {
 
   student.validate()
   var offer = Offer { need: student.need, costs: student.costs, awards: student.awards }
+  proof refusal_stands(offer, whole_offer)
   var package = first_package(student), additions = List<Addition>()
   spec first = package
   spec var history = History { stages: [Stage { offer, package }] }
   for at, award in student.added {
     invariant offer.awards == student.awards + student.added[..at]
-    invariant follows_rules(package, offer)
+    invariant is_best(package, offer)
 
     // The additions so far lead up to the current package.
     invariant accounts_for(additions, student.added[..at], package)
@@ -56,6 +64,7 @@ pub fn optimize(student: Student) -> Plan {
     invariant history.stages[0].package == first and history.stages[at].package == package
 
     offer.awards.push(award)
+    proof refusal_stands(offer, whole_offer)
     after = package_after(offer, award, package)
     additions.push(displacement.compare(offer, award, package, after))
     package = after
@@ -85,7 +94,7 @@ spec fn accounts_for(additions: [Addition], added: [Award], package: Package) ->
 spec data History { stages: List<Stage> }
 spec data Stage { offer: Offer, package: Package }
 
-// Each stage offers one more of the added awards, and has a permitted package. Each addition is a
+// Each stage offers one more of the added awards, and has a best package. Each addition is a
 // true account of the step from one stage to the next.
 spec fn tells(additions: [Addition], history: History, student: Student) -> Bool {
   stages = history.stages
@@ -95,12 +104,32 @@ spec fn tells(additions: [Addition], history: History, student: Student) -> Bool
       stage.offer.need == student.need
         and stage.offer.costs == student.costs
         and stage.offer.awards == student.awards + student.added[..count]
-        and follows_rules(stage.package, stage.offer)
+        and is_best(stage.package, stage.offer)
     })
     and every at, addition in additions {
       next = stages[at + 1]
       is_true_addition(addition, next.offer, student.added[at], stages[at].package, next.package)
     }
+}
+
+// If there's no package at one stage, there's none once the rest of the awards are added.
+proof fn refusal_stands(offer: Offer, larger: Offer) {
+  require larger.need == offer.need,
+    larger.costs == offer.costs,
+    offer.awards.is_prefix_of(larger.awards)
+  require have_distinct_names(larger.awards)
+  claim if permits_nothing(offer) { permits_nothing(larger) } by {
+    more_awards_permit_nothing(offer, larger)
+  }
+
+  claim every refusal: NoPackage {
+    if is_true_refusal(refusal, offer) { is_true_refusal(refusal, larger) }
+  }
+
+  prove larger.awards == offer.awards + larger.awards[offer.awards.size..]
+  prove offer.awards
+    .filter(award => award.mandatory)
+    .is_prefix_of(larger.awards.filter(award => award.mandatory))
 }
 
 fn first_package(student: Student) -> Package {
@@ -113,7 +142,8 @@ fn first_package(student: Student) -> Package {
 // An optional award that doesn't raise the total changes nothing.
 fn package_after(offer: Offer, added: Award, before: Package) -> Package {
   proved require have_distinct_names(offer.awards)
-  claim if succeeds { follows_rules(result, offer) }
+  claim if succeeds { is_best(result, offer) }
+  claim if fails NoPackage(refusal) { permits_nothing(offer) and is_true_refusal(refusal, offer) }
   claim if succeeds and not added.mandatory {
     result == before or total_of(result) > total_of(before)
   }
@@ -124,12 +154,16 @@ fn package_after(offer: Offer, added: Award, before: Package) -> Package {
 
 fn best_package(offer: Offer, held: Package) -> Package {
   proved require have_distinct_names(offer.awards)
+  claim if succeeds { is_best(result, offer) }
+  claim if fails NoPackage(refusal) { permits_nothing(offer) and is_true_refusal(refusal, offer) }
 
   amounts = search.best_amounts(offer, held.amounts(offer)) else fail reasons.why_no_package(offer)
-  checked(ledger.allocate(offer, amounts), offer)
+  package = ledger.allocate(offer, amounts)
+  proof shares_add_up(package, offer.awards)
+  checked(package, offer)
 }
 
-// The search isn't proved, so each package is checked before it's used.
+// The search isn't proved to keep the rules, so each package is checked before it's used.
 fn checked(take package: Package, offer: Offer) -> Package {
   claim result == old package and follows_rules(result, offer)
 

@@ -1,0 +1,59 @@
+// Facts about the rules that other proofs use.
+part of packages
+
+pub proof fn shares_add_up(package: Package, awards: [Award]) {
+  require have_distinct_names(awards), is_paid_by(package, awards)
+  claim awards.sum(award => share_of(package, award.name)) == total_of(package)
+
+  prove every payment in package.payments {
+    awards.sum(award => if payment.award == award.name { payment.amount.units } else { 0 })
+      == payment.amount.units
+  } by {
+    is_counted_once(payment, awards)
+  }
+
+  sum_by_rows_or_columns(
+    awards,
+    package.payments,
+    (award, payment) => if payment.award == award.name { payment.amount.units } else { 0 },
+    award => share_of(package, award.name).units,
+    payment => payment.amount.units,
+  )
+}
+
+proof fn is_counted_once(payment: Payment, awards: [Award]) {
+  require have_distinct_names(awards)
+  claim awards.sum(award => if payment.award == award.name { payment.amount.units } else { 0 })
+    == if awards.any(award => award.name == payment.award) { payment.amount.units } else { 0 }
+}
+
+// If some awards permit no package, adding more doesn't help.
+pub proof fn more_awards_permit_nothing(offer: Offer, larger: Offer) {
+  require larger.need == offer.need,
+    larger.costs == offer.costs,
+    offer.awards.is_prefix_of(larger.awards)
+  require have_distinct_names(larger.awards), permits_nothing(offer)
+  claim every package: Package { not follows_rules(package, larger) } by {
+    part_is_permitted(package, offer, larger)
+  }
+}
+
+// Leaving out the later awards' payments gives a package for the earlier ones.
+proof fn part_is_permitted(package: Package, offer: Offer, larger: Offer) {
+  require larger.need == offer.need,
+    larger.costs == offer.costs,
+    offer.awards.is_prefix_of(larger.awards)
+  require have_distinct_names(larger.awards), follows_rules(package, larger)
+
+  spec kept = Package {
+    payments: package.payments.filter(
+      payment => offer.awards.any(award => award.name == payment.award)
+    ),
+  }
+
+  claim follows_rules(kept, offer)
+
+  prove every award in offer.awards { share_of(kept, award.name) == share_of(package, award.name) }
+  prove total_of(kept) <= total_of(package)
+  prove pays_no_cost_twice(kept, offer)
+}
