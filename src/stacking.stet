@@ -3,12 +3,12 @@
 import ./displacement { Addition, adds_up, is_true_addition }
 import ./ledger
 import ./packages {
-  Package, follows_rules, is_best, more_awards_permit_nothing, permits_nothing, shares_add_up,
-  total_of,
+  Package, follows_rules, is_best, more_awards_permit_nothing, optional_award_can_be_declined,
+  permits_nothing, shares_add_up, total_of,
 }
 import ./reasons { NoPackage, Shortfall, are_the_shortfalls, is_true_refusal }
 import ./search
-import ./terms { Award, Offer, Student, have_distinct_names }
+import ./terms { Award, Mistake, Offer, Student, have_distinct_names }
 
 pub data Plan {
   package: Package,             // The best package, once every award has been added.
@@ -24,6 +24,7 @@ pub fn optimize(student: Student) -> Plan {
     awards: student.awards + student.added,
   }
 
+  claim if not have_distinct_names(student.awards + student.added) { fails Mistake }
   claim if succeeds { is_best(result.package, whole_offer) }
   claim if fails NoPackage(refusal) {
     permits_nothing(whole_offer) and is_true_refusal(refusal, whole_offer)
@@ -72,6 +73,31 @@ pub fn optimize(student: Student) -> Plan {
   }
 
   Plan { shortfalls: reasons.shortfalls(offer, package), package, additions }
+}
+
+// Two files differ by one optional award, wherever it's listed. If the one without it gets a
+// package, the one with it isn't told that there's none, and gets at least as much.
+pub proof fn one_more_award_never_lowers_the_total(fewer: Student, more: Student, at: Int) {
+  spec awards = more.awards + more.added
+
+  require more.need == fewer.need,
+    more.costs == fewer.costs,
+    0 <= at < awards.size <= Size.max_items()
+  require not awards[at].mandatory, awards.without(at) == fewer.awards + fewer.added
+
+  claim if optimize(fewer) returns plan {
+    (if optimize(more) returns other { total_of(other.package) >= total_of(plan.package) })
+      and not (optimize(more) fails NoPackage(_))
+  }
+
+  if optimize(fewer) returns plan and have_distinct_names(awards) {
+    optional_award_can_be_declined(
+      plan.package,
+      Offer { need: fewer.need, costs: fewer.costs, awards: fewer.awards + fewer.added },
+      Offer { need: more.need, costs: more.costs, awards },
+      at,
+    )
+  }
 }
 
 // Each added award has an entry, and their totals lead from one to the next and then to the

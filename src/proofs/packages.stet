@@ -57,3 +57,22 @@ proof fn part_is_permitted(package: Package, offer: Offer, larger: Offer) {
   prove total_of(kept) <= total_of(package)
   prove pays_no_cost_twice(kept, offer)
 }
+
+pub proof fn optional_award_can_be_declined(
+  package: Package,
+  offer: Offer,
+  larger: Offer,
+  at: Int,
+) {
+  require larger.need == offer.need, larger.costs == offer.costs, 0 <= at < larger.awards.size
+  require not larger.awards[at].mandatory, larger.awards.without(at) == offer.awards
+  require have_distinct_names(larger.awards), follows_rules(package, offer)
+  claim follows_rules(package, larger)
+
+  prove every award in offer.awards {
+    larger.awards.has(award) and award.name != larger.awards[at].name
+  }
+
+  prove every award in larger.awards { award == larger.awards[at] or offer.awards.has(award) }
+  prove share_of(package, larger.awards[at].name) == 0
+}
