@@ -8,7 +8,7 @@ import ./packages {
 }
 import ./reasons { NoPackage, Shortfall, are_the_shortfalls, is_true_refusal }
 import ./search
-import ./terms { Award, Mistake, Offer, Student, have_distinct_names }
+import ./terms { Award, Mistake, Offer, Student, have_distinct_names, is_well_formed }
 
 pub data Plan {
   package: Package,             // The best package, once every award has been added.
@@ -24,7 +24,7 @@ pub fn optimize(student: Student) -> Plan {
     awards: student.awards + student.added,
   }
 
-  claim if not have_distinct_names(student.awards + student.added) { fails Mistake }
+  claim if not is_well_formed(student) { fails Mistake }
   claim if succeeds { is_best(result.package, whole_offer) }
   claim if fails NoPackage(refusal) {
     permits_nothing(whole_offer) and is_true_refusal(refusal, whole_offer)

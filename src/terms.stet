@@ -79,9 +79,32 @@ pub spec fn have_distinct_names(awards: [Award]) -> Bool {
   }
 }
 
+// No name is used twice, and no term is one that the rules would silently ignore.
+pub spec fn is_well_formed(student: Student) -> Bool {
+  awards = student.awards + student.added
+  categories = student.costs.map(cost => cost.category)
+  have_distinct_names(awards) and are_distinct(categories) and every award in awards {
+    has_sound_terms(award, categories, awards.map(other => other.name))
+  }
+}
+
+spec fn are_distinct(names: [Text]) -> Bool {
+  every at, name in names {
+    every earlier in 0..at { names[earlier] != name }
+  }
+}
+
+spec fn has_sound_terms(award: Award, categories: [Text], names: [Text]) -> Bool {
+  award.minimum <= (if award.reducible { award.amount } else { 0 })
+    and (every name in award.excludes { name != award.name and names.has(name) })
+    and if award.pays_for is some(payable) {
+      not payable.is_empty() and every category in payable { categories.has(category) }
+    }
+}
+
 // Fails with the first mistake in the student's file.
 pub fn Student.validate(self) {
-  claim if succeeds { have_distinct_names(@awards + @added) }
+  claim if succeeds { is_well_formed(self) }
 
   awards = @awards + @added
   categories = @costs.map(cost => cost.category)
@@ -93,6 +116,8 @@ pub fn Student.validate(self) {
 }
 
 fn Award.validate(self, categories: [Text], names: [Text]) {
+  claim succeeds == has_sound_terms(self, categories, names)
+
   if @minimum > @amount { fail Mistake.minimum_above_amount(@name) }
   if @minimum > 0 and not @reducible { fail Mistake.minimum_of_whole_award(@name) }
   if @pays_for is some(payable) {
@@ -110,11 +135,7 @@ fn Award.validate(self, categories: [Text], names: [Text]) {
 
 // "Tuition" repeats "tuition ", since keeping both would let the same cost be paid twice.
 fn first_repeat(names: [Text]) -> Text? {
-  claim if result is none {
-    every at, name in names {
-      every earlier in 0..at { names[earlier] != name }
-    }
-  }
+  claim if result is none { are_distinct(names) }
 
   var seen = Set<Text>()
   for name in names {
