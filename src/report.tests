@@ -1,3 +1,5 @@
+import random
+import ./model
 import ./reasons { CostLimit, Exclusion, NeedLimit }
 import ./terms { Award, Cost }
 
@@ -63,6 +65,45 @@ test "a whole report" {
     """
 }
 
+test "an addition with several losses and gains, all under a dollar" {
+  student = Student {
+    need: 2.5,
+    costs: [Cost { category: "fees", amount: 10 }],
+    awards: [
+      Award { name: "A", amount: 1.2, excludes: ["C", "D"] },
+      Award { name: "B", amount: 1.3, excludes: ["C", "D"] },
+      Award { name: "C", amount: 0.9 },
+      Award { name: "D", amount: 0.85 },
+    ],
+    added: [
+      Award { name: "E", amount: 0, excludes: ["A", "B"], mandatory: true },
+      Award { name: "F", amount: 3, reducible: true },
+      Award { name: "G", amount: 0.5, mandatory: true },
+    ],
+  }
+
+  expect report_on(student).cut_text("Adding E\n").1 == """
+      E pays nothing.
+      A is pushed out and loses $1.20, because it can't be combined with C, D or E.
+      B is pushed out and loses $1.30, because it can't be combined with C, D or E.
+      C rises from $0.00 to $0.90.
+      D rises from $0.00 to $0.85.
+      Net change: -$0.75, from $2.50 to $1.75.
+      WARNING: E is mandatory, and it leaves the student $0.75 worse off.
+
+    Adding F
+      F pays $0.75, because nothing is left of the need.
+      Nothing is displaced.
+      Net change: +$0.75, from $1.75 to $2.50.
+
+    Adding G
+      G pays $0.50.
+      F shrinks to $0.25 and loses $0.50, because nothing is left of the need.
+      Net change: $0.00, from $2.50 to $2.50.
+
+    """
+}
+
 test "each reason reads as part of a sentence" {
   expect explain(:excluded(Exclusion { by: ["A", "B", "C"] }))
     == "it can't be combined with A, B or C"
@@ -73,6 +114,8 @@ test "each reason reads as part of a sentence" {
   expect explain(:costs(limit)) == "nothing is left of fees and books after A"
   expect explain(:costs(CostLimit { ..limit, paid_by: [] })) == "nothing is left of fees and books"
   expect explain(:costs(CostLimit { ..limit, categories: [] })) == "the student has no costs"
+  expect explain(:costs(CostLimit { ..limit, room: 0.01, paid_by: ["A", "B"] }))
+    == "it can't pay less than $20.00, and only $0.01 is left of fees and books after A and B"
 }
 
 test "a student with nothing gets one line" {
@@ -84,4 +127,50 @@ test "a name can't forge a line of the report" {
   forged = Award { name: "A\nWARNING: B", amount: 1 }
   lines = report_on(Student { ..sample, awards: [], added: [forged] }).lines().map(line => "{line}")
   expect not lines.any(line => line.starts_with("WARNING"))
+}
+
+fn random_student(seed: u64) -> Student {
+  var rng = random.new(seed)
+  offer = model.random_offer(edit rng, 9, steps: 300)
+  Student {
+    need: offer.need,
+    costs: offer.costs,
+    awards: offer.awards[..4],
+    added: offer.awards[4..],
+  }
+}
+
+test "the JSON reads back as the whole plan" (seed: u64) {
+  plan = stacking.optimize(random_student(seed)) catch NoPackage(_) { return }
+  decoded = json.decode_strict<JsonPlan>(json_text(plan))
+  expect decoded.total == plan.package.payments.sum(payment => payment.amount)
+  expect Plan {
+    package: Package { payments: decoded.payments },
+    shortfalls: decoded.shortfalls,
+    additions: decoded.additions,
+  } == plan
+}
+
+test "the report leaves out no shortfall, loss, gain or warning" (seed: u64) {
+  student = random_student(seed)
+  plan = stacking.optimize(student) catch NoPackage(_) { return }
+  written = text(student, plan)
+  sections = written.split_text("\nAdding ").list()
+  expect sections.size == 1 + plan.additions.size
+  for short in plan.shortfalls {
+    expect sections[0].contains(
+      "of its {dollars(short.amount)}, because {explain(short.reason)}.\n"
+    )
+  }
+
+  for at, addition in plan.additions {
+    lines = sections[at + 1]
+    expect lines.starts_with("{addition.award}\n")
+    expect lines.contains("WARNING") == (addition.net_change < 0)
+    expect lines.count(" and loses ") == addition.losses.size
+    expect lines.count(" rises from ") == addition.gains.size
+    for loss in addition.losses {
+      expect lines.contains("loses {dollars(loss.lost)}, because {explain(loss.reason)}.\n")
+    }
+  }
 }

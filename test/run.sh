@@ -40,5 +40,12 @@ expect_text err 'no package is permitted'
 expect_exit 2 "$PROGRAM" missing
 expect_text err 'no such file or folder'
 
+if [ -w /dev/full ]; then
+  expect_exit 3 sh -c '"$PROGRAM" student.json > /dev/full'
+  expect_text err 'the output is incomplete'
+fi
+
+expect_exit 2 "$PROGRAM" --no-such-option
+
 expect_exit 0 "$PROGRAM" --help
 expect_text out usage
