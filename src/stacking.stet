@@ -121,7 +121,8 @@ spec data History { stages: List<Stage> }
 spec data Stage { offer: Offer, package: Package }
 
 // Each stage offers one more of the added awards, and has a best package. Each addition is a
-// true account of the step from one stage to the next.
+// true account of the step from one stage to the next, and an optional award changes nothing unless
+// it raises the total.
 spec fn tells(additions: [Addition], history: History, student: Student) -> Bool {
   stages = history.stages
   stages.size == additions.size + 1
@@ -135,6 +136,9 @@ spec fn tells(additions: [Addition], history: History, student: Student) -> Bool
     and every at, addition in additions {
       next = stages[at + 1]
       is_true_addition(addition, next.offer, student.added[at], stages[at].package, next.package)
+        and (student.added[at].mandatory
+          or addition.net_change > 0
+          or next.package == stages[at].package)
     }
 }
 
