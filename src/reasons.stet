@@ -97,7 +97,6 @@ pub fn shortfalls(offer: Offer, package: Package) -> List<Shortfall> {
       == offer.awards[..at]
         .filter(done => share_of(package, done.name) != done.amount)
         .map(done => done.name)
-    invariant every short in found { is_true_shortfall(short, offer, package) }
 
     paid = amounts[at]
     if paid == award.amount { continue }
@@ -180,9 +179,7 @@ fn payers_for(award: Award, package: Package) -> List<Text> {
   claim are_the_payers(result, package.payments, award)
 
   var payers = List<Text>()
-  for at, payment in package.payments {
-    invariant are_the_payers(payers, package.payments[..at], award)
-
+  for payment in package.payments {
     if award.may_pay(payment.category) { payers.push_unique(payment.award) }
   }
 

@@ -88,7 +88,6 @@ fn Search.best(self, max_remembered: Size) -> Candidate? {
   var visited = Map<State, Usd>()
   while pending.pop() is some(choices) {
     invariant every waiting in pending { waiting.size == @offer.awards.size }
-    invariant if best is some(found) { found.amounts.sum() == found.score.total }
 
     // Whatever beats the best so far is still to come.
     invariant every shares: Shares {
@@ -158,7 +157,6 @@ fn max_total(offer: Offer, eligible: [List<Size>]) -> Amount {
     if award.reducible {
       reducible += min(award.amount, offer.need - reducible)
     } else {
-      proof divisor_keeps_round(offer.awards[..at], step, step.gcd(award.amount.units))
       step = step.gcd(award.amount.units)
     }
   }
@@ -195,16 +193,6 @@ fn Search.is_worth_visiting(self, choices: [Choice], edit visited: Map<State, Us
   var state = State { choices, whole_paid: List.filled(@group_count, Usd.units(0)) }
   var kept: Usd = 0
   for at, award in @offer.awards {
-    invariant state.choices.size == choices.size and state.whole_paid.size == @group_count
-    invariant every other, choice in choices {
-      state.choices[other]
-        == if other < at and is_taken_whole(choice, @offer.awards[other]) {
-          :dropped
-        } else {
-          choice
-        }
-    }
-
     invariant every group, paid in state.whole_paid { paid == @whole_total(choices, group, at) }
 
     if choices[at] != :taken or award.reducible { continue }
@@ -241,7 +229,6 @@ fn Search.first_choices(self) -> List<Choice>? {
 
   var choices = List.filled(@offer.awards.size, Choice.open)
   for at, award in @offer.awards {
-    invariant choices.size == @offer.awards.size
     invariant every shares: Shares {
       if is_permitted_for(self, shares.amounts) { @agrees(choices, shares.amounts) }
     }
@@ -313,8 +300,6 @@ fn Search.relax(self, choices: [Choice]) -> Candidate? {
     }
   } by {
     settled_is_allowed(self, choices, shares.amounts)
-    alike = Shares { amounts: @settled(choices, shares.amounts) }
-    prove @allows(choices, alike.amounts)
   }
 
   var ledger = Ledger(@offer, @max_total, @eligible)
@@ -356,10 +341,6 @@ fn Search.rules_out(self, choices: [Choice], is_full: [Bool]) -> Bool {
     0
   })
 
-  prove every shares: Shares {
-    if @allows(choices, shares.amounts) { total_within(shares.amounts, floors) == floors.sum() }
-  }
-
   floors.sum(floor => i128(floor.units))
     > ceiling(@offer, @eligible, floors, is_full, @max_total).units
 }
@@ -375,12 +356,6 @@ fn Search.highest_total(self, choices: [Choice], is_full: [Bool]) -> Usd {
   } else {
     @offer.awards[at].amount
   })
-
-  prove every shares: Shares {
-    if @allows(choices, shares.amounts) {
-      total_within(shares.amounts, limits) == shares.amounts.sum()
-    }
-  }
 
   ceiling(@offer, @eligible, limits, is_full, @max_total)
 }

@@ -55,11 +55,8 @@ pub fn optimize(student: Student) -> Plan {
   spec first = package
   spec var history = History { stages: [Stage { offer, package }] }
   for at, award in student.added {
-    invariant offer.awards == student.awards + student.added[..at]
-    invariant is_best(package, offer)
-
-    // The additions so far lead up to the current package.
-    invariant accounts_for(additions, student.added[..at], package)
+    // The package is the best for the awards so far, and the additions so far lead up to it.
+    invariant is_best(package, offer) and accounts_for(additions, student.added[..at], package)
 
     invariant tells(additions, history, student)
     invariant history.stages[0].package == first and history.stages[at].package == package
@@ -155,11 +152,6 @@ proof fn refusal_stands(offer: Offer, larger: Offer) {
   claim every refusal: NoPackage {
     if is_true_refusal(refusal, offer) { is_true_refusal(refusal, larger) }
   }
-
-  prove larger.awards == offer.awards + larger.awards[offer.awards.size..]
-  prove offer.awards
-    .filter(award => award.mandatory)
-    .is_prefix_of(larger.awards.filter(award => award.mandatory))
 }
 
 fn first_package(student: Student) -> Package {

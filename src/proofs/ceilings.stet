@@ -21,11 +21,6 @@ proof fn stays_under_ceiling(
   claim total_within(amounts, limits) <= amounts.sum()
   claim total_within(amounts, limits)
     <= full_total(offer.costs, is_full) + free_total(limits, eligible, is_full, limits.size)
-
-  prove confined_total(amounts, eligible, is_full) <= full_total(offer.costs, is_full)
-  prove total_within(amounts, limits)
-    <= confined_total(amounts, eligible, is_full)
-      + free_total(limits, eligible, is_full, limits.size)
 }
 
 // This is what ties ceilings to the rules.
@@ -42,7 +37,6 @@ pub proof fn package_is_payable(package: Package, offer: Offer, eligible: [List<
     confined_awards_pay_full_costs(package.payments, offer, eligible, is_full)
     prove confined_total(amounts, eligible, is_full)
       == from_confined(package.payments, offer, eligible, is_full)
-    prove toward_full(package.payments, offer, is_full) <= full_total(offer.costs, is_full)
   }
 }
 

@@ -5,13 +5,6 @@ pub proof fn shares_add_up(package: Package, awards: [Award]) {
   require have_distinct_names(awards), is_paid_by(package, awards)
   claim awards.sum(award => share_of(package, award.name)) == total_of(package)
 
-  prove every payment in package.payments {
-    awards.sum(award => if payment.award == award.name { payment.amount.units } else { 0 })
-      == payment.amount.units
-  } by {
-    is_counted_once(payment, awards)
-  }
-
   sum_by_rows_or_columns(
     awards,
     package.payments,
@@ -19,12 +12,6 @@ pub proof fn shares_add_up(package: Package, awards: [Award]) {
     award => share_of(package, award.name).units,
     payment => payment.amount.units,
   )
-}
-
-proof fn is_counted_once(payment: Payment, awards: [Award]) {
-  require have_distinct_names(awards)
-  claim awards.sum(award => if payment.award == award.name { payment.amount.units } else { 0 })
-    == if awards.any(award => award.name == payment.award) { payment.amount.units } else { 0 }
 }
 
 // If some awards permit no package, adding more doesn't help.
@@ -55,7 +42,6 @@ proof fn part_is_permitted(package: Package, offer: Offer, larger: Offer) {
 
   prove every award in offer.awards { share_of(kept, award.name) == share_of(package, award.name) }
   prove total_of(kept) <= total_of(package)
-  prove pays_no_cost_twice(kept, offer)
 }
 
 pub proof fn optional_award_can_be_declined(
@@ -69,10 +55,5 @@ pub proof fn optional_award_can_be_declined(
   require have_distinct_names(larger.awards), follows_rules(package, offer)
   claim follows_rules(package, larger)
 
-  prove every award in offer.awards {
-    larger.awards.has(award) and award.name != larger.awards[at].name
-  }
-
-  prove every award in larger.awards { award == larger.awards[at] or offer.awards.has(award) }
   prove share_of(package, larger.awards[at].name) == 0
 }

@@ -38,11 +38,6 @@ spec fn are_round(awards: [Award], step: Int) -> Bool {
   }
 }
 
-proof fn divisor_keeps_round(awards: [Award], step: Int, divisor: Int) {
-  require are_round(awards, step), divisor >= 0, step == 0 or (divisor > 0 and step % divisor == 0)
-  claim are_round(awards, divisor)
-}
-
 // Whole awards add up to a multiple of the step, so the odd part of a total is from reducible ones.
 proof fn odd_part_is_reducible(amounts: [Usd], awards: [Award], step: Int) {
   require amounts.size == awards.size, step > 0, are_round(awards, step)
@@ -175,9 +170,6 @@ proof fn groups_fit_alike(search: Search, a: [Usd], b: [Usd], is_counted: [Bool]
         == search.counted_total(a, is_counted, group) + search.group_total(a, group)
       prove search.counted_total(b, is_counted, count)
         == search.counted_total(b, is_counted, group) + search.group_total(b, group)
-    } else {
-      prove search.counted_total(a, is_counted, count) == search.counted_total(a, is_counted, group)
-      prove search.counted_total(b, is_counted, count) == search.counted_total(b, is_counted, group)
     }
   }
 }
@@ -212,8 +204,6 @@ proof fn settled_is_allowed(search: Search, choices: [Choice], amounts: [Usd]) {
     groups_fit_alike(search, settled, amounts, confined, count)
     prove search.counted_total(settled, confined, count)
       == confined_total(settled, search.eligible, is_full)
-    prove search.counted_total(amounts, confined, count)
-      == confined_total(amounts, search.eligible, is_full)
   }
 }
 
@@ -346,7 +336,7 @@ proof fn branching_keeps_a_path(
     prove search.is_fresh_path(dropped, after, amounts)
       or search.is_fresh_path(taken, after, amounts)
   } else if rest.first_where(path => search.is_fresh_path(path, before, amounts)) is some(path) {
-    if search.leads_to(choices, amounts) { prove open_count(path) < open_count(choices) }
+    // These choices weren't fresh, so if they lead to the amounts, the path is further along.
     prove search.is_fresh_path(path, after, amounts)
   }
 }
