@@ -310,6 +310,28 @@ test "the largest amounts don't overflow" {
   expect plan.package.total() == 2000 and plan.additions[0].net_change == 2000 - most
 }
 
+// The proofs are about calls that return, so this looks for a check that stops a fair file. These
+// files are too large for the model, and the largest amounts add up to more than an Int can hold.
+test "a valid file gets a plan, or is told that there's no package" (seed: u64) {
+  var rng = random.new(seed)
+  for offer in [
+    model.offer_with_many_costs(edit rng, 16),
+    model.random_offer(edit rng, 12, steps: 100_000),
+    model.random_offer(edit rng, 12, steps: 7, step: Int.max_value() / 28),
+  ] {
+    first = rng.below(offer.awards.size + 1)
+    student = Student {
+      need: offer.need,
+      costs: offer.costs,
+      awards: offer.awards[..first],
+      added: offer.awards[first..],
+    }
+
+    plan = optimize(student) catch NoPackage(_) { continue }
+    expect plan.additions.size == student.added.size
+  }
+}
+
 test "any file gets a plan or a refusal" (student: Student) {
   _ = optimize(student) catch _ { return }
 }
