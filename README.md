@@ -40,15 +40,25 @@ The search is exact, so its worst case is exponential. Random files of 25 awards
 
 ## How sure it is
 
-**Checked on every call:** the package stays within the need, pays no cost twice and keeps every award's terms. It's proved that the check is exactly those rules, and that no package is returned without passing it.
+The search, and the ledger that assigns payments to costs, have some of their answers checked as they run. If a check ever failed, the call would panic and give no result. Every proof below is about the calls that get past those checks.
 
-**Proved,** of the `Plan`:
-- An optional award in `added` never lowers the total.
-- Each net change is the total after less the total before, and there's a warning exactly when a mandatory award makes it negative.
-- Comparing two packages lists every award that pays less, with the right amounts, and no others. That `optimize` compares the right two packages is proved for their totals, and otherwise tested.
+**Checked on every call:**
+- The package stays within the need, pays no cost twice and keeps every award's terms. It's proved that the check is exactly those rules, and that no package is returned without passing it.
+- No permitted package gives more, and `NoPackage` means that there's none. Whenever the ledger says that no more can be paid, that's checked against a ceiling (src/ceilings.stet). It's proved that no package exceeds a ceiling, and that with those checks the search misses nothing, even when it skips or forgets states.
+- When a reason blames an award's costs, no way of moving the payments would leave it more `room` than the reason says. That's checked against a ceiling too.
 
-**Only tested,** mostly against a model that tries every combination:
-- The total is the best possible, ties go as described, and a package is found whenever there is one.
-- Listing one more optional award in `awards` never lowers the total.
-- The reasons are true, and the gains and losses add up to the net change.
-- Reading the file, and writing the report and the JSON.
+**Proved,** of what `optimize` returns, given those checks:
+- One more optional award never lowers the total, whether it's listed in `awards` or in `added`. In `added`, it changes nothing unless it raises the total.
+- Each addition is a true account of the step between two best packages, without the award and with it. They lead from the package with nothing added to the one in the plan. Every loss and gain is listed once with the right amounts, and with what the new award pays they add up to the net change.
+- There's a warning exactly when a mandatory award lowers the total.
+- Every award that isn't paid in full is listed with a reason. In each reason, the awards and costs that it names are the right ones, `least` is the award's least, and `room` is too little for it to pay more. For the need, `room` is the unmet need.
+- `NoPackage` names a mandatory award, with a reason that holds when the mandatory awards before it pay their least.
+- A file is refused if it repeats a name exactly, or if a term names a cost or an award that isn't in it.
+
+**Only tested,** mostly against a model that tries every combination, with up to 10 awards and 7 costs:
+- A valid file gets an answer: it isn't refused as a `Mistake`, no check fails and the search ends.
+- Ties go as described.
+- An award's costs really have as much `room` as its reason says, so that the reason names the tighter of the two limits.
+- The award that `NoPackage` names is the first that doesn't fit.
+- A name is refused if it's blank, or differs from another only in case or spaces.
+- Reading the file, the words of the warning, and writing the report and the JSON.
