@@ -1,6 +1,6 @@
 // Calls the library directly, with no file.
-import /src/stacking
-import /src/terms { Award, Cost, Student, dollars }
+import stacking { Award, Cost, Student }
+import stacking/report { dollars }
 
 fn main() {
   plan = stacking.optimize(Student {

@@ -2,11 +2,9 @@
 import cli
 import io
 import json
+import stacking { Mistake, NoPackage, Student }
+import stacking/report
 import system
-import ./reasons { NoPackage }
-import ./report
-import ./stacking
-import ./terms { Mistake, Student }
 
 // Picks the best permitted combination of a student's awards, and shows what each added award
 // pushes out.
