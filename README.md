@@ -4,7 +4,7 @@ A library, with a small command, that picks the permitted combination of a stude
 
 ## The command
 
-    stet release -o out/stack-awards
+    stet release
     out/stack-awards examples/maya.json          # a report
     out/stack-awards --json examples/maya.json   # the same result, for programs
 
@@ -32,7 +32,7 @@ It's JSON, with the student's `need`, their `costs` (each a `category` and an `a
 
 ## The library
 
-Pass a `Student` (src/terms.stet) to `optimize` (src/stacking.stet), as [examples/demo.stet](examples/demo.stet) does. It returns a `Plan`, with the `package` of payments, the `shortfalls` of awards that aren't paid in full, and the `additions`. It fails with a `Mistake` in the input, or with `NoPackage`.
+Add it to a Stet program with `stet add DIR aid/stacking`, where DIR is this folder, and write `import aid/stacking`. Pass a `Student` to `optimize` ([stacking.stet](stacking.stet)), as [examples/demo.stet](examples/demo.stet) does. It returns a `Plan`, with the `package` of payments, the `shortfalls` of awards that aren't paid in full, and the `additions`. It fails with a `Mistake` in the input, or with `NoPackage`. `aid/stacking/report` writes a plan as the command does.
 
 An optional added award changes nothing unless it raises the total. Otherwise, of the packages with the best total, it prefers the one that pays the most from mandatory awards, then the one that displaces the least, and then one that shrinks a reducible award over one that pushes out a whole award.
 

@@ -103,7 +103,7 @@ spec fn has_sound_terms(award: Award, categories: [Text], names: [Text]) -> Bool
 }
 
 // Fails with the first mistake in the student's file.
-pub fn Student.validate(self) {
+pub fn Student.validate(self) fails Mistake {
   claim if succeeds { is_well_formed(self) }
 
   awards = @awards + @added

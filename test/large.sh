@@ -2,6 +2,10 @@
 # Runs the built program, $PROGRAM, on far more awards than a real student has.
 set -eu
 
+folder=$(mktemp -d)
+trap 'rm -rf "$folder"' EXIT
+cd "$folder"
+
 # Prints COUNT whole awards in multiples of $250, with a mix of eligible costs and exclusions.
 awards() {
   prefix=$1 count=$2 at=1

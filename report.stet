@@ -1,12 +1,14 @@
 // Writes a plan as text for people, or as JSON for programs.
+
+pub module
+
 import json { Json }
 import printf
 import unicode
-import ./displacement { Addition, Loss }
-import ./packages { Package, Payment }
-import ./reasons { NoPackage, Reason, Shortfall }
-import ./stacking { Plan }
-import ./terms { Student, Usd, dollars }
+import ./src/terms
+import ./stacking {
+  Addition, Loss, NoPackage, Package, Payment, Plan, Reason, Shortfall, Student, Usd,
+}
 
 data JsonPlan {
   total: Usd,
@@ -45,6 +47,9 @@ pub fn text(student: Student, plan: Plan) -> Text {
 
   sections.join("\n")
 }
+
+// Writes an amount for people, as in $1,250.00 or -$3.10.
+pub fn dollars(amount: Usd) -> Text { terms.dollars(amount) }
 
 pub fn no_package(failure: NoPackage) -> Text {
   "no package is permitted: {failure.award} is mandatory, but {explain(failure.reason)}"

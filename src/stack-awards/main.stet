@@ -3,8 +3,8 @@ import cli
 import io
 import json
 import stacking { Mistake, NoPackage, Student }
-import stacking/report
 import system
+import stacking/report
 
 // Picks the best permitted combination of a student's awards, and shows what each added award
 // pushes out.

@@ -1,14 +1,41 @@
 // Picks the best permitted combination of a student's scholarships. This is the library's front
 // door: build a Student, and pass it to `optimize`.
-import ./displacement { Addition, adds_up, is_true_addition }
-import ./ledger
-import ./packages {
-  Package, follows_rules, is_best, more_awards_permit_nothing, optional_award_can_be_declined,
+
+pub module
+
+import ./src/displacement { adds_up, is_true_addition }
+import ./src/ledger
+import ./src/packages {
+  follows_rules, is_best, more_awards_permit_nothing, optional_award_can_be_declined,
   permits_nothing, shares_add_up, total_of,
 }
-import ./reasons { NoPackage, Shortfall, are_the_shortfalls, is_true_refusal }
-import ./search
-import ./terms { Award, Mistake, Offer, Student, have_distinct_names, is_well_formed }
+import ./src/reasons { are_the_shortfalls, is_true_refusal }
+import ./src/search
+import ./src/terms { have_distinct_names, is_well_formed }
+
+// What a caller supplies.
+pub type Student = terms.Student
+pub type Award = terms.Award
+pub type Cost = terms.Cost
+pub type Offer = terms.Offer
+pub type Amount = terms.Amount
+pub type Usd = terms.Usd
+
+// The parts of a Plan.
+pub type Package = packages.Package
+pub type Payment = packages.Payment
+pub type Addition = displacement.Addition
+pub type Loss = displacement.Loss
+pub type Gain = displacement.Gain
+pub type Shortfall = reasons.Shortfall
+pub type Reason = reasons.Reason
+pub type Exclusion = reasons.Exclusion
+pub type NeedLimit = reasons.NeedLimit
+pub type CostLimit = reasons.CostLimit
+
+// What `optimize` can fail with.
+pub type Mistake = terms.Mistake
+pub type NoPackage = reasons.NoPackage
 
 pub data Plan {
   package: Package,             // The best package, once every award has been added.
@@ -17,7 +44,7 @@ pub data Plan {
 }
 
 // Fails with a Mistake in the student's file, or with NoPackage if a mandatory award can't be paid.
-pub fn optimize(student: Student) -> Plan {
+pub fn optimize(student: Student) -> Plan fails Mistake | NoPackage {
   spec whole_offer = Offer {
     need: student.need,
     costs: student.costs,

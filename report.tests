@@ -1,7 +1,6 @@
 import random
-import ./model
-import ./reasons { CostLimit, Exclusion, NeedLimit }
-import ./terms { Award, Cost }
+import ./src/model
+import ./stacking { Award, Cost, CostLimit, Exclusion, NeedLimit }
 
 fn report_on(student: Student) -> Text { text(student, stacking.optimize(student)) }
 

@@ -1,7 +1,7 @@
 // These tests run the real main on a simulated machine.
 import server/scenarios { CommandResult, run_command, start_command }
 
-const maya: [u8] = embed "../examples/maya.json"
+const maya: [u8] = embed "../../examples/maya.json"
 
 fn with_tool(scene: fn()) {
   scenarios.run(main, autostart: false, files: [("maya.json", maya.utf8_lossy())], scene)

@@ -1,9 +1,5 @@
 import random
-import ./displacement { Gain, Loss }
-import ./model
-import ./packages { Payment }
-import ./reasons { CostLimit, Exclusion, NeedLimit, NoPackage, Reason }
-import ./terms { Cost, Usd }
+import ./src/model
 
 fn student_with(awards: List<Award>, added: List<Award> = []) -> Student {
   costs = [Cost { category: "tuition", amount: 8000 }, Cost { category: "housing", amount: 5000 }]
