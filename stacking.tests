@@ -215,6 +215,22 @@ test "an optional award displaces another only to raise the total" {
   expect better.net_change == 0.01 and better.warning is none
 }
 
+test "an award for books doesn't push out one for tuition" {
+  state = Award { ..waiver, name: "State", amount: 4000, reducible: true, mandatory: true }
+  plan = optimize(Student {
+    need: 20_000,
+    costs: [Cost { category: "tuition", amount: 8000 }, Cost { category: "books", amount: 50 }],
+    awards: [state, waiver],
+    added: [
+      Award { ..elks, amount: 4000 },
+      Award { name: "Book", amount: 50, pays_for: ["books"] },
+    ],
+  })
+
+  addition = plan.additions[1]
+  expect addition.paid == 50 and addition.losses == [] and addition.gains == []
+}
+
 fn plan_adding(offer: Offer, first: Int, end: Int) -> Plan? {
   // Exclusions are kept only for the awards that are in the file.
   var awards = copy offer.awards[..end]
