@@ -298,6 +298,36 @@ test "each addition gives the best total, and accounts for every cent" (seed: u6
   }
 }
 
+// This doesn't use the rules for ties. Whatever they are, a loss is only the new award's doing if
+// no other package pays it as much, gives the same total and spares the student part of the losses.
+fn expect_no_needless_loss(offer: Offer, before: Package, after: Package) {
+  held = cents_of(offer, before)
+  cents = cents_of(offer, after)
+  last = cents.size - 1
+  for way in model.permitted_amounts(offer) {
+    if way.sum() != cents.sum() or way[last] < cents[last] { continue }
+    spared = List.filled_by(last, at => min(way[at], held[at]) - min(cents[at], held[at]))
+    expect spared.any(amount => amount < 0) or spared.sum() == 0
+  }
+}
+
+test "an added award displaces only what it has to" (seed: u64) {
+  var rng = random.new(seed)
+  for _ in 0..10 {
+    var whole_offer = model.random_offer(edit rng, 5, steps: 4)
+
+    // An award that can shrink to nothing leaves many ways to reach the same total.
+    edit flexible = whole_offer.awards[0]
+    flexible = Award { ..flexible, reducible: true, minimum: 0, mandatory: rng.below(4) > 0 }
+    for at in 1..5 {
+      after = plan_adding(whole_offer, 1, at + 1) else break
+      before = plan_adding(whole_offer, 1, at) else panic("fewer awards have a package too")
+      offer = Offer { ..whole_offer, awards: whole_offer.awards[..at + 1] }
+      expect_no_needless_loss(offer, before.package, after.package)
+    }
+  }
+}
+
 test "a file with one more optional award never has a lower total" (seed: u64) {
   var rng = random.new(seed)
   offer = model.random_offer(edit rng, 12, steps: 5000)
