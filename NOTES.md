@@ -1,7 +1,7 @@
 # Notes
 
 ## Open questions
-- **How far may a mandatory award be reduced?** The spec doesn't say. We take "mandatory" to mean that the student can't turn the award down, so its exclusions always apply. If it's also reducible, it's paid as fully as the best total allows, which may be nothing. An office that needs a floor gives it a `minimum`.
+- **How far may a mandatory award be reduced?** The spec doesn't say. We take "mandatory" to mean that the student can't turn the award down, so its exclusions always apply. If it's also reducible, it's paid as fully as the best total allows when it arrives, which may be nothing. After that, other awards aren't displaced just to raise it. An office that needs a floor gives it a `minimum`.
 - **What if a mandatory award can't be paid at all,** say because it must be taken whole and is more than the need? Every package would break a rule, so we return none, even for the steps before it, and name the first mandatory award that doesn't fit and why.
 - **Worse off than what?** We compare with the package just before the mandatory award was added. So one that's listed in `awards`, or that blocks a better award added later, gets no warning, though the blocked award's reason is shown.
 
@@ -12,7 +12,8 @@
 4. No permitted combination gives more aid than the one that's returned.
 5. Offering one more optional award never lowers the total.
 6. When a new award shrinks or pushes out another, the result says what was lost, a true reason why, and the net change.
-7. The student is warned exactly when a new mandatory award leaves them with less aid.
+7. A new award displaces only what it has to: no package with the same total pays it as much and spares part of the losses.
+8. The student is warned exactly when a new mandatory award leaves them with less aid.
 
 ## Other rules
 - A file is refused if it has an unknown field, or if a term names a cost or an award that isn't in it, since a typo could otherwise break an award's terms. Terms have to spell names exactly. A cost may be listed as 0.

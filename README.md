@@ -34,7 +34,7 @@ It's JSON, with the student's `need`, their `costs` (each a `category` and an `a
 
 Add it to a Stet program with `stet add DIR aid/stacking`, where DIR is this folder, and write `import aid/stacking`. Pass a `Student` to `optimize` ([stacking.stet](stacking.stet)), as [examples/demo.stet](examples/demo.stet) does. It returns a `Plan`, with the `package` of payments, the `shortfalls` of awards that aren't paid in full, and the `additions`. It fails with a `Mistake` in the input, or with `NoPackage`. `aid/stacking/report` writes a plan as the command does.
 
-An optional added award changes nothing unless it raises the total. Otherwise, of the packages with the best total, it prefers the one that pays the most from mandatory awards, then the one that displaces the least, and then one that shrinks a reducible award over one that pushes out a whole award.
+An optional added award changes nothing unless it raises the total. Otherwise, of the packages with the best total, it prefers the one that pays the most from mandatory awards, counting an earlier one only up to what it already paid. Next it prefers the one that displaces the least, then one that shrinks a reducible award over one that pushes out a whole award, and last the one that pays the most from mandatory awards in all.
 
 The search is exact, so its worst case is exponential. Random files of 25 awards took at most about a second, and most kinds were as quick with 100. But it can take far longer on 30 or more whole awards that have odd amounts, separate costs or dozens of exclusions.
 
@@ -57,7 +57,7 @@ The search, and the ledger that assigns payments to costs, have some of their an
 
 **Only tested,** mostly against a model that tries every combination, with up to 10 awards and 7 costs:
 - A valid file gets an answer: it isn't refused as a `Mistake`, no check fails and the search ends.
-- Ties go as described.
+- Ties go as described, and an added award displaces only what it has to.
 - An award's costs really have as much `room` as its reason says, so that the reason names the tighter of the two limits.
 - The award that `NoPackage` names is the first that doesn't fit.
 - A name is refused if it's blank, or differs from another only in case or spaces.

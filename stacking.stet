@@ -185,28 +185,29 @@ fn first_package(student: Student) -> Package {
   proved require have_distinct_names(student.awards)
 
   offer = Offer { need: student.need, costs: student.costs, awards: student.awards }
-  best_package(offer, Package { payments: [] })
+  best_package(offer, [])
 }
 
 // An optional award that doesn't raise the total changes nothing.
 fn package_after(offer: Offer, added: Award, before: Package) -> Package {
-  proved require have_distinct_names(offer.awards)
+  proved require have_distinct_names(offer.awards), offer.awards.last() == added
   claim if succeeds { is_best(result, offer) }
   claim if fails NoPackage(refusal) { permits_nothing(offer) and is_true_refusal(refusal, offer) }
   claim if succeeds and not added.mandatory {
     result == before or total_of(result) > total_of(before)
   }
 
-  best = best_package(offer, before)
+  earlier = offer.awards[..offer.awards.size - 1]
+  best = best_package(offer, earlier.map(award => before.paid_by(award.name)))
   if added.mandatory or best.total() > before.total() { best } else { checked(before, offer) }
 }
 
-fn best_package(offer: Offer, held: Package) -> Package {
+fn best_package(offer: Offer, held: [Usd]) -> Package {
   proved require have_distinct_names(offer.awards)
   claim if succeeds { is_best(result, offer) }
   claim if fails NoPackage(refusal) { permits_nothing(offer) and is_true_refusal(refusal, offer) }
 
-  amounts = search.best_amounts(offer, held.amounts(offer)) else fail reasons.why_no_package(offer)
+  amounts = search.best_amounts(offer, held) else fail reasons.why_no_package(offer)
   package = ledger.allocate(offer, amounts)
   proof shares_add_up(package, offer.awards)
   checked(package, offer)

@@ -108,14 +108,18 @@ pub fn most_payable(offer: Offer, cents: [Int]) -> Int {
   most
 }
 
-// The total, and then the tie-breaks that README.md gives.
-pub fn score(offer: Offer, held: [Int], cents: [Int]) -> (Int, Int, Int, Int) {
-  var mandatory = 0, kept = 0, kept_whole = 0
+// The total, and then the tie-breaks that README.md gives. The awards past `held` are new.
+pub fn score(offer: Offer, held: [Int], cents: [Int]) -> (Int, Int, Int, Int, Int) {
+  var due = 0, kept = 0, kept_whole = 0, mandatory = 0
   for at, award in offer.awards {
-    if award.mandatory { mandatory += cents[at] }
-    kept += min(held[at], cents[at])
-    if not award.reducible { kept_whole += min(held[at], cents[at]) }
+    still_paid = min(held.get(at) else 0, cents[at])
+    kept += still_paid
+    if not award.reducible { kept_whole += still_paid }
+    if award.mandatory {
+      due += if at < held.size { still_paid } else { cents[at] }
+      mandatory += cents[at]
+    }
   }
 
-  (cents.sum(), mandatory, kept, kept_whole)
+  (cents.sum(), due, kept, kept_whole, mandatory)
 }

@@ -13,9 +13,10 @@ part proofs/search
 // Packages are compared by these fields, in order.
 data Score {
   total: Usd,
-  mandatory: Usd,  // What mandatory awards pay.
+  due: Usd,  // What mandatory awards pay of what's due from them.
   kept: Usd,  // How much is left of what the student held, so nothing is displaced needlessly.
   kept_whole: Usd,  // The part of that in whole awards: it's better to shrink one than to lose one.
+  mandatory: Usd,  // All that mandatory awards pay.
 }
 
 Score is Ordered
@@ -35,7 +36,8 @@ const default_max_remembered = 500_000
 type Search {
   offer: read Offer,
   max_total: Amount,           // No package can pay more. It's never above the need.
-  held: [Usd],                 // What each award paid before the latest one was added.
+  held: List<Usd>,             // What each award paid before the latest one was added.
+  due: List<Usd>,              // How much of each is worth displacing other awards for.
   eligible: List<List<Size>>,  // The costs that each award may pay.
   rivals: List<List<Size>>,    // The awards that each can't be combined with.
   group_of: List<Size>,        // Awards are in the same group if they may pay the same costs.
@@ -55,6 +57,7 @@ type Search {
   }
 
 // Returns the amounts of the best permitted package, or none if the mandatory awards allow none.
+// `held` is what each of the earlier awards paid, and the awards that come after those are new.
 pub fn best_amounts(
   offer: Offer,
   held: [Usd],
@@ -130,7 +133,8 @@ fn Search.new(offer: Offer, held: [Usd]) -> Search {
   Search {
     offer,
     max_total: max_total(offer, eligible),
-    held,
+    held: List.filled_by(awards.size, at => held.get(at) else 0),
+    due: List.filled_by(awards.size, at => due(awards[at], held.get(at))),
     rivals: awards.map(award => positions(awards, other => award.conflicts_with(other))),
     order: positions(awards, _ => true)
       .sorted_by(at => (eligible[at].size, group_of[at], -awards[at].amount.units)),
@@ -138,6 +142,12 @@ fn Search.new(offer: Offer, held: [Usd]) -> Search {
     group_of,
     eligible,
   }
+}
+
+// All of a new mandatory award is due, but of an earlier one only what it paid. To displace others
+// so that it could pay more would blame the new award for a loss that it didn't cause.
+fn due(award: Award, held: Usd?) -> Usd {
+  if award.mandatory { held else award.amount } else { 0 }
 }
 
 // If whole awards are all multiples of $250, they can't fill a need of $10,100. Knowing that lets
@@ -265,15 +275,16 @@ fn without(take choices: List<Choice>, award: Size) -> List<Choice> {
 }
 
 // The order of preference that a Score implies.
-type Round = mandatory_held | mandatory | whole_held | held | rest
+type Round = mandatory_held | due | whole_held | held | mandatory | rest
 
 // The amount that the round tries to raise an award to.
-fn Round.goal(self, award: Award, held: Usd) -> Usd {
+fn Round.goal(self, award: Award, held: Usd, due: Usd) -> Usd {
   match self {
     :mandatory_held => if award.mandatory { held } else { 0 }
-    :mandatory => if award.mandatory { award.amount } else { 0 }
+    :due => due
     :whole_held => if award.reducible { 0 } else { held }
     :held => held
+    :mandatory => if award.mandatory { award.amount } else { 0 }
     :rest => award.amount
   }
 }
@@ -316,7 +327,7 @@ fn Search.relax(self, choices: [Choice]) -> Candidate? {
   for round in Round.all {
     for at, award in @offer.awards {
       if choices[at] == :dropped { continue }
-      goal = round.goal(award, @held[at])
+      goal = round.goal(award, @held[at], @due[at])
       if goal > amounts[at] { amounts[at] += ledger.pay(at, goal - amounts[at]) }
     }
   }
@@ -363,10 +374,11 @@ fn Search.highest_total(self, choices: [Choice], is_full: [Bool]) -> Usd {
 fn Search.score(self, amounts: [Usd]) -> Score {
   claim if amounts.size == @offer.awards.size { result.total == amounts.sum() }
 
-  var score = Score { total: 0, mandatory: 0, kept: 0, kept_whole: 0 }
+  var score = Score { total: 0, due: 0, kept: 0, kept_whole: 0, mandatory: 0 }
   for at, award in @offer.awards {
     kept = min(amounts[at], @held[at])
     score.total += amounts[at]
+    score.due += min(amounts[at], @due[at])
     score.kept += kept
     if award.mandatory { score.mandatory += amounts[at] }
     if not award.reducible { score.kept_whole += kept }

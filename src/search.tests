@@ -2,9 +2,9 @@ import random
 import ./model
 import ./terms { Award, Cost }
 
-fn best_for(need: Usd, awards: List<Award>, held: List<Usd>? = none) -> List<Usd>? {
+fn best_for(need: Usd, awards: List<Award>, held: List<Usd> = []) -> List<Usd>? {
   offer = Offer { need, costs: [Cost { category: "tuition", amount: 10_000 }], awards }
-  best_amounts(offer, held else awards.map(_ => Usd.units(0)))
+  best_amounts(offer, held)
 }
 
 const big = Award { name: "Big", amount: 6000 }
@@ -42,7 +42,15 @@ test "an award is shrunk before another is pushed out" {
     small,
     Award { ..other, amount: 4000, mandatory: true },
   ]
-  expect best_for(10_000, awards, held: [6000, 4000, 0]) == [2000, 4000, 4000]
+  expect best_for(10_000, awards, held: [6000, 4000]) == [2000, 4000, 4000]
+}
+
+test "a mandatory award displaces others when it's new, and later only takes room that's free" {
+  awards = [Award { ..big, reducible: true }, Award { ..small, reducible: true, mandatory: true }]
+  expect best_for(7000, awards, held: [6000]) == [3000, 4000]
+  expect best_for(7000, awards, held: [6000, 1000]) == [6000, 1000]
+  expect best_for(7000, awards, held: [5000, 1000]) == [5000, 2000]
+  expect best_for(5000, awards, held: [6000, 1000]) == [4000, 1000]
 }
 
 test "there's no package if the mandatory awards clash or don't fit" {
@@ -58,7 +66,8 @@ test "no awards, or no need, gives an empty package" {
 
 fn expect_best(offer: Offer, edit rng: random.Rng) {
   ways = model.permitted_amounts(offer)
-  held = offer.awards.map(award => rng.below(2) * rng.below(award.amount.units + 1))
+  earlier = offer.awards[..offer.awards.size - min(offer.awards.size, rng.below(3))]
+  held = earlier.map(award => rng.below(2) * rng.below(award.amount.units + 1))
   held_amounts = held.map(cents => Usd.units(cents))
   found = best_amounts(offer, held_amounts)
 
