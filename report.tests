@@ -117,6 +117,22 @@ test "each reason reads as part of a sentence" {
     == "it can't pay less than $20.00, and only $0.01 is left of fees and books after A and B"
 }
 
+test "a reason doesn't say that money is left of a cost that's paid" {
+  student = Student {
+    need: 5000,
+    costs: [Cost { category: "tuition", amount: 1000 }, Cost { category: "books", amount: 500 }],
+    awards: [
+      Award { name: "Grant", amount: 500 },
+      Award { name: "State", amount: 500, pays_for: ["tuition"], mandatory: true },
+      Award { name: "Elks", amount: 600, pays_for: ["tuition"] },
+    ],
+  }
+
+  written = report_on(student)
+  expect written.contains("tuition  $1,000.00  $1,000.00        $0.00\n")
+  expect written.contains("nothing is left of tuition after Grant and State")
+}
+
 test "a student with nothing gets one line" {
   expect report_on(Student { need: 0, costs: [], awards: [] })
     == "Total aid: $0.00 toward a need of $0.00\n"
