@@ -189,3 +189,32 @@ test "the report leaves out no shortfall, loss, gain or warning" (seed: u64) {
     }
   }
 }
+
+test "what a reason says is left is what the payments leave" (seed: u64) {
+  var rng = random.new(seed)
+  for offer in [
+    model.random_offer(edit rng, 6, steps: 300),
+    model.offer_with_many_costs(edit rng, 8),
+  ] {
+    plan = stacking.optimize(Student {
+      need: offer.need,
+      costs: offer.costs,
+      awards: offer.awards,
+    }) catch NoPackage(_) {
+      continue
+    }
+
+    for short in plan.shortfalls {
+      left = match short.reason {
+        :excluded(_) => continue
+        :need(_) => offer.need - plan.package.total()
+        :costs(limit) => offer.costs
+          .filter(cost => limit.categories.has(cost.category))
+          .sum(cost => cost.amount - plan.package.paid_toward(cost.category))
+      }
+
+      amount = if left == 0 { "nothing" } else { "only {dollars(left)}" }
+      expect shortfall_line(short).contains("{amount} is left of ")
+    }
+  }
+}
