@@ -22,7 +22,7 @@
 - A whole award may be split among several costs, but all of it has to be used.
 - Each step starts from all the awards so far, so one that was left out or reduced can come back. That's reported as a gain.
 - An award that's short gets one reason: an exclusion if there is one, or else the tighter of the need and its costs, and the need if they're equal.
-- A reason that blames an award's costs names every award that pays toward them, which includes the award itself if it pays part of its amount.
+- A reason that blames an award's costs names every award that pays toward them, which includes the award itself if it pays part of its amount. It gives what's `unpaid` of those costs, and the `room` that there would be if other awards were moved to other costs.
 - When there's no package, the reason counts each earlier mandatory award at the least that it can pay.
 - Moving an award from one cost to another isn't displacement, and isn't reported.
 - Ties that README.md doesn't settle go the same way each time for the same file.

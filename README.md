@@ -51,7 +51,7 @@ The search, and the ledger that assigns payments to costs, have some of their an
 - One more optional award never lowers the total, whether it's listed in `awards` or in `added`. In `added`, it changes nothing unless it raises the total.
 - Each addition is a true account of the step between two best packages, without the award and with it. They lead from the package with nothing added to the one in the plan. Every loss and gain is listed once with the right amounts, and with what the new award pays they add up to the net change.
 - There's a warning exactly when a mandatory award lowers the total.
-- Every award that isn't paid in full is listed with a reason. In each reason, the awards and costs that it names are the right ones, `least` is the award's least, and `room` is too little for it to pay more. For the need, `room` is the unmet need.
+- Every award that isn't paid in full is listed with a reason. In each reason, the awards and costs that it names are the right ones, `least` is the award's least, `unpaid` is what the payments leave of its costs, and `room` is too little for it to pay more. For the need, `room` is the unmet need.
 - `NoPackage` names a mandatory award, with a reason that holds when the mandatory awards before it pay their least.
 - A file is refused if it repeats a name exactly, or if a term names a cost or an award that isn't in it.
 

@@ -118,18 +118,31 @@ fn paid_text(paid: Usd) -> Text {
 fn explain(reason: Reason) -> Text {
   match reason {
     :excluded(exclusion) => "it can't be combined with {listed(exclusion.by, "or")}"
-    :need(limit) => too_little("the need", limit.room, limit.least)
+    :need(limit) => too_little(left_of("the need", limit.room), limit.room, limit.least)
     :costs(limit) => {
       if limit.categories.is_empty() { return "the student has no costs" }
       payers = if limit.paid_by.is_empty() { "" } else { " after {listed(limit.paid_by, "and")}" }
-      too_little("{listed(limit.categories, "and")}{payers}", limit.room, limit.least)
+      var left = left_of("{listed(limit.categories, "and")}{payers}", limit.unpaid)
+      if limit.room > limit.unpaid {
+        left.add(", or {dollars(limit.room)} if awards were moved to other costs")
+      }
+
+      too_little(left, limit.room, limit.least)
     }
   }
 }
 
-fn too_little(limit: Str, room: Usd, least: Usd) -> Text {
-  if room == 0 { return "nothing is left of {limit}" }
-  "it can't pay less than {dollars(least)}, and only {dollars(room)} is left of {limit}"
+fn left_of(limit: Str, amount: Usd) -> Text {
+  if amount == 0 {
+    "nothing is left of {limit}"
+  } else {
+    "only {dollars(amount)} is left of {limit}"
+  }
+}
+
+// The award's least only matters if there's some room.
+fn too_little(left: Str, room: Usd, least: Usd) -> Text {
+  if room == 0 { left } else { "it can't pay less than {dollars(least)}, and {left}" }
 }
 
 // Joins one or more names, as in "A, B and C".

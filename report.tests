@@ -109,12 +109,15 @@ test "each reason reads as part of a sentence" {
   expect explain(:need(NeedLimit { room: 5, least: 20 }))
     == "it can't pay less than $20.00, and only $5.00 is left of the need"
 
-  limit = CostLimit { room: 0, least: 20, categories: ["fees", "books"], paid_by: ["A"] }
+  limit = CostLimit { room: 0, unpaid: 0, least: 20, categories: ["fees", "books"], paid_by: ["A"] }
   expect explain(:costs(limit)) == "nothing is left of fees and books after A"
   expect explain(:costs(CostLimit { ..limit, paid_by: [] })) == "nothing is left of fees and books"
   expect explain(:costs(CostLimit { ..limit, categories: [] })) == "the student has no costs"
-  expect explain(:costs(CostLimit { ..limit, room: 0.01, paid_by: ["A", "B"] }))
+  expect explain(:costs(CostLimit { ..limit, room: 0.01, unpaid: 0.01, paid_by: ["A", "B"] }))
     == "it can't pay less than $20.00, and only $0.01 is left of fees and books after A and B"
+  expect explain(:costs(CostLimit { ..limit, room: 15, unpaid: 5 }))
+    == "it can't pay less than $20.00, and only $5.00 is left of fees and books after A, "
+      + "or $15.00 if awards were moved to other costs"
 }
 
 test "a reason doesn't say that money is left of a cost that's paid" {

@@ -30,13 +30,27 @@ test "each kind of reason" {
   expect reasons_for([waiver, Award { ..grant, minimum: 4000 }])
     == [("Grant", :need(NeedLimit { room: 3000, least: 4000 }))]
 
-  limit = CostLimit { room: 1000, least: 2000, categories: ["tuition"], paid_by: ["Waiver"] }
+  limit = CostLimit {
+    room: 1000,
+    unpaid: 1000,
+    least: 2000,
+    categories: ["tuition"],
+    paid_by: ["Waiver"],
+  }
+
   expect reasons_for([waiver, elks]) == [("Elks", :costs(limit))]
 }
 
 test "a cost limit names only those that pay its costs, and a reducible award's minimum" {
   room_and_board = Award { name: "Dorm", amount: 500, pays_for: ["housing"] }
-  limit = CostLimit { room: 1000, least: 1500, categories: ["tuition"], paid_by: ["Waiver"] }
+  limit = CostLimit {
+    room: 1000,
+    unpaid: 1000,
+    least: 1500,
+    categories: ["tuition"],
+    paid_by: ["Waiver"],
+  }
+
   expect reasons_for([room_and_board, waiver, Award { ..elks, reducible: true, minimum: 1500 }])
     == [("Elks", :costs(limit))]
 }
@@ -116,6 +130,9 @@ fn expect_true_reason_in(offer: Offer, package: Package, at: Int, reason: Reason
   expect_true_reason(offer, cents_of(offer, package), at, reason)
   :costs(limit) = reason else return
   payments = package.payments.filter(payment => limit.categories.has(payment.category))
+  costs = offer.costs.filter(cost => limit.categories.has(cost.category))
+  expect limit.unpaid == costs.sum(cost => cost.amount) - payments.sum(payment => payment.amount)
+  expect limit.unpaid <= limit.room
   expect limit.paid_by == offer.awards
     .map(award => award.name)
     .filter(name => payments.any(payment => payment.award == name))

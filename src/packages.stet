@@ -53,18 +53,16 @@ pub spec fn share_of(package: Package, award: Str) -> Usd {
   package.payments.sum(payment => if payment.award == award { payment.amount } else { 0 })
 }
 
+pub spec fn total_toward(package: Package, category: Str) -> Usd {
+  package.payments.sum(payment => if payment.category == category { payment.amount } else { 0 })
+}
+
 pub spec fn is_taken(package: Package, award: Award) -> Bool {
   award.mandatory or share_of(package, award.name) > 0
 }
 
 spec fn pays_no_cost_twice(package: Package, offer: Offer) -> Bool {
-  every cost in offer.costs {
-    package.payments.sum(payment => if payment.category == cost.category {
-      payment.amount
-    } else {
-      0
-    }) <= cost.amount
-  }
+  every cost in offer.costs { total_toward(package, cost.category) <= cost.amount }
 }
 
 pub spec fn is_eligible(payment: Payment, offer: Offer) -> Bool {

@@ -4,7 +4,7 @@ import ./ceilings { shares_of }
 import ./ledger { has_no_more_room }
 import ./packages {
   Package, Payment, are_rivals, is_paid_by, is_taken, least_of, may_go_toward, share_of,
-  shares_add_up, total_of,
+  shares_add_up, total_of, total_toward,
 }
 import ./terms { Award, Offer, Usd, have_distinct_names }
 
@@ -22,7 +22,13 @@ pub data Exclusion { by: List<Text> }
 pub data NeedLimit { room: Usd, least: Usd }
 
 // The same for the `categories` that the award may pay, which the `paid_by` awards are paying.
-pub data CostLimit { room: Usd, least: Usd, categories: List<Text>, paid_by: List<Text> }
+pub data CostLimit {
+  room: Usd,    // This counts what would be freed by moving other awards to other costs.
+  unpaid: Usd,  // What's left of the categories as the payments stand.
+  least: Usd,
+  categories: List<Text>,
+  paid_by: List<Text>,
+}
 
 // An award that's reduced or left out.
 pub data Shortfall { award: Text, amount: Usd, paid: Usd, reason: Reason }
@@ -50,6 +56,9 @@ pub spec fn is_true_reason(reason: Reason, offer: Offer, package: Package, at: I
       and is_too_little(limit.room, limit.least, award, package)
       and limit.room < need_left
       and has_no_more_room(offer, shares_of(package, offer).amounts, at, limit.room)
+      and limit.unpaid == offer.costs
+        .filter(cost => may_go_toward(award, cost.category))
+        .sum(cost => cost.amount - total_toward(package, cost.category))
       and limit.categories
         == offer.costs.map(cost => cost.category).filter(category => may_go_toward(award, category))
       and are_the_payers(limit.paid_by, package.payments, award)
@@ -171,7 +180,11 @@ fn obstacle(offer: Offer, package: Package, amounts: [Usd], at: Size, raise: Usd
   if room == offer.need - package.total() { return :need(NeedLimit { room, least: award.least() }) }
 
   categories = offer.costs.map(cost => cost.category).filter(category => award.may_pay(category))
-  :costs(CostLimit { room, least: award.least(), categories, paid_by: payers_for(award, package) })
+  unpaid = offer.costs
+    .filter(cost => award.may_pay(cost.category))
+    .sum(cost => cost.amount - package.paid_toward(cost.category))
+  paid_by = payers_for(award, package)
+  :costs(CostLimit { room, unpaid, least: award.least(), categories, paid_by })
 }
 
 // The awards that pay any of the costs that this one may.
