@@ -217,6 +217,21 @@ test "a mandatory award that leaves the student worse off gets a warning" {
   expect addition.warning == "Elks is mandatory, and it leaves the student $3,500.00 worse off."
 }
 
+test "a loss isn't blamed on a rival that only came in to fill the gap" {
+  rival = Award { name: "Rival", amount: 1500, pays_for: ["housing"], excludes: ["Waiver"] }
+  addition =
+    optimize(student_with([waiver, rival], [Award { ..elks, mandatory: true }])).additions[0]
+  limit = CostLimit {
+    room: 6000,
+    unpaid: 6000,
+    least: 7000,
+    categories: ["tuition"],
+    paid_by: ["Elks"],
+  }
+
+  expect addition.losses.map(loss => (loss.award, loss.reason)) == [("Waiver", :costs(limit))]
+}
+
 test "a gain that stops short of the award's amount says what it now pays" {
   team = Award { name: "Team", amount: 5000, excludes: ["Waiver"], mandatory: true }
   addition = optimize(student_with([waiver, grant], [team])).additions[0]
