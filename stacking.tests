@@ -360,6 +360,29 @@ test "an added award displaces only what it has to" (seed: u64) {
   }
 }
 
+// Of an award that the new one doesn't exclude, an office that's told "it can't be combined with X"
+// will expect to get it back by turning X down.
+test "a loss is blamed on earlier rivals only if it would fit without them" (seed: u64) {
+  var rng = random.new(seed)
+  for _ in 0..30 {
+    var offer = model.random_offer(edit rng, 6, steps: 4)
+    for at, edit award in offer.awards { award.mandatory = at == 5 and rng.below(2) == 0 }
+    plan = plan_adding(offer, 5, 6) else continue
+    for loss in plan.additions[0].losses {
+      :excluded(exclusion) = loss.reason else continue
+      if exclusion.by.has(plan.additions[0].award) { continue }
+
+      var cents = cents_of(offer, plan.package)
+      for at, award in offer.awards {
+        if exclusion.by.has(award.name) { cents[at] = 0 }
+        if award.name == loss.award { cents[at] = max(model.least(award).units, 1) }
+      }
+
+      expect model.fits(offer, cents)
+    }
+  }
+}
+
 test "a file with one more optional award never has a lower total" (seed: u64) {
   var rng = random.new(seed)
   offer = model.random_offer(edit rng, 12, steps: 5000)
