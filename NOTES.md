@@ -21,7 +21,7 @@
 - An award can't exclude itself or have an empty `pays_for`. Only a reducible award can have a `minimum`, which can't be above its amount.
 - A whole award may be split among several costs, but all of it has to be used.
 - Each step starts from all the awards so far, so one that was left out or reduced can come back. That's reported as a gain.
-- An award that's short gets one reason: an exclusion if there is one, or else the tighter of the need and its costs, and the need if they're equal.
+- An award that's short gets one reason: an exclusion if there is one, or else the tighter of the need and its costs, and the need if they're equal. But a loss is put down to an exclusion only if that's by the new award, or if the award would fit once its rivals were turned down.
 - A reason that blames an award's costs names every award that pays toward them, which includes the award itself if it pays part of its amount. It gives what's `unpaid` of those costs, and the `room` that there would be if other awards were moved to other costs.
 - When there's no package, the reason counts each earlier mandatory award at the least that it can pay.
 - Moving an award from one cost to another isn't displacement, and isn't reported.

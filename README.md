@@ -59,6 +59,7 @@ The search, and the ledger that assigns payments to costs, have some of their an
 - A valid file gets an answer: it isn't refused as a `Mistake`, no check fails and the search ends.
 - Ties go as described, and an added award displaces only what it has to.
 - An award's costs really have as much `room` as its reason says, so that the reason names the tighter of the two limits.
+- A loss is blamed on earlier awards that it can't be combined with only if it would fit without them.
 - The award that `NoPackage` names is the first that doesn't fit.
 - A name is refused if it's blank, or differs from another only in case or spaces.
 - Reading the file, the words of the warning, and writing the report and the JSON.

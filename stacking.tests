@@ -94,17 +94,23 @@ fn cents_of(offer: Offer, package: Package) -> List<Int> {
 }
 
 // Has the model confirm that the reason is what stops the award at `at` from paying more.
-fn expect_true_reason(offer: Offer, cents: List<Int>, at: Int, reason: Reason) {
+fn expect_true_reason(
+  offer: Offer,
+  cents: List<Int>,
+  at: Int,
+  reason: Reason,
+  blames_rivals: Bool = true,
+) {
   award = offer.awards[at]
   least = model.least(award)
   var raised = copy cents
   raised[at] = max(least.units, cents[at] + 1)
-  expect model.has_conflict(offer, raised) == (reason is :excluded(_))
+  expect (blames_rivals and model.has_conflict(offer, raised)) == (reason is :excluded(_))
   match reason {
     :excluded(exclusion) => {
       var rivals = List<Text>()
       for other_at, other in offer.awards {
-        is_rival = award.excludes.has(other.name) or other.excludes.has(award.name)
+        is_rival = model.are_rivals(award, other)
         if is_rival and (other.mandatory or cents[other_at] > 0) { rivals.push(other.name) }
       }
 
@@ -126,8 +132,14 @@ fn expect_true_reason(offer: Offer, cents: List<Int>, at: Int, reason: Reason) {
 }
 
 // The same for an award in a package, which also shows who pays the award's costs.
-fn expect_true_reason_in(offer: Offer, package: Package, at: Int, reason: Reason) {
-  expect_true_reason(offer, cents_of(offer, package), at, reason)
+fn expect_true_reason_in(
+  offer: Offer,
+  package: Package,
+  at: Int,
+  reason: Reason,
+  blames_rivals: Bool = true,
+) {
+  expect_true_reason(offer, cents_of(offer, package), at, reason, blames_rivals)
   :costs(limit) = reason else return
   payments = package.payments.filter(payment => limit.categories.has(payment.category))
   costs = offer.costs.filter(cost => limit.categories.has(cost.category))
@@ -278,6 +290,18 @@ fn plan_adding(offer: Offer, first: Int, end: Int) -> Plan? {
   optimize(student) catch NoPackage(_) { return none }
 }
 
+// Whether the award at `at` could pay more if its rivals were turned down.
+fn fits_without_rivals(offer: Offer, cents: [Int], at: Int) -> Bool {
+  award = offer.awards[at]
+  var raised = copy cents
+  for other_at, other in offer.awards {
+    if model.are_rivals(award, other) { raised[other_at] = 0 }
+  }
+
+  raised[at] = max(model.least(award).units, cents[at] + 1)
+  model.fits(offer, raised)
+}
+
 // The added award is the offer's last.
 fn expect_true_changes(offer: Offer, before: Package, after: Package, addition: Addition) {
   last = offer.awards.size - 1
@@ -297,7 +321,9 @@ fn expect_true_changes(offer: Offer, before: Package, after: Package, addition: 
 
     if now >= was { continue }
     reason = addition.losses.get(losses.size)?.reason else panic("a loss is missing")
-    expect_true_reason_in(offer, after, at, reason)
+    blames_rivals = model.are_rivals(offer.awards[at], offer.awards[last])
+      or fits_without_rivals(offer, cents, at)
+    expect_true_reason_in(offer, after, at, reason, blames_rivals)
     losses.push(Loss { award, before: was, after: now, lost: was - now, reason })
   }
 
@@ -369,16 +395,10 @@ test "a loss is blamed on earlier rivals only if it would fit without them" (see
     for at, edit award in offer.awards { award.mandatory = at == 5 and rng.below(2) == 0 }
     plan = plan_adding(offer, 5, 6) else continue
     for loss in plan.additions[0].losses {
-      :excluded(exclusion) = loss.reason else continue
-      if exclusion.by.has(plan.additions[0].award) { continue }
-
-      var cents = cents_of(offer, plan.package)
-      for at, award in offer.awards {
-        if exclusion.by.has(award.name) { cents[at] = 0 }
-        if award.name == loss.award { cents[at] = max(model.least(award).units, 1) }
+      at = offer.awards.find_where(award => award.name == loss.award) else panic("it's an award")
+      if loss.reason is :excluded(exclusion) and not exclusion.by.has(plan.additions[0].award) {
+        expect fits_without_rivals(offer, cents_of(offer, plan.package), at)
       }
-
-      expect model.fits(offer, cents)
     }
   }
 }

@@ -1,6 +1,6 @@
 // Compares the packages before and after an award is added.
 import ./packages { Package, is_paid_by, share_of, shares_add_up, total_of }
-import ./reasons { Reason, is_true_reason }
+import ./reasons { Reason, is_true_cause, is_true_reason }
 import ./terms { Award, Offer, Usd, dollars, have_distinct_names }
 
 // What came of adding one award. `net_change` is `paid`, plus the gains, less the losses.
@@ -35,7 +35,7 @@ pub spec fn is_true_addition(
     and (addition.warning is not none) == (added.mandatory and total_of(after) < total_of(before))
     and are_the_losses(addition.losses, offer.awards, before, after)
     and are_the_gains(addition.gains, offer.awards, added, before, after)
-    and (every loss in addition.losses { explains(loss.reason, loss.award, offer, after) })
+    and (every loss in addition.losses { explains_loss(loss, offer, added, after) })
     and match addition.reason {
       some(reason) => addition.paid != added.amount and explains(reason, added.name, offer, after)
       none => addition.paid == added.amount
@@ -45,6 +45,12 @@ pub spec fn is_true_addition(
 spec fn explains(reason: Reason, name: Str, offer: Offer, package: Package) -> Bool {
   every at, award in offer.awards {
     if award.name == name { is_true_reason(reason, offer, package, at) }
+  }
+}
+
+spec fn explains_loss(loss: Loss, offer: Offer, added: Award, package: Package) -> Bool {
+  every at, award in offer.awards {
+    if award.name == loss.award { is_true_cause(loss.reason, offer, package, at, added) }
   }
 }
 
@@ -96,11 +102,10 @@ pub fn compare(offer: Offer, added: Award, before: Package, after: Package) -> A
   prove share_of(before, added.name) == 0
   proof shares_add_up(before, offer.awards)
   proof shares_add_up(after, offer.awards)
-  shortfalls = reasons.shortfalls(offer, after)
   var losses = List<Loss>(), gains = List<Gain>()
   for at, award in offer.awards {
     invariant are_the_losses(losses, offer.awards[..at], before, after)
-    invariant every loss in losses { explains(loss.reason, loss.award, offer, after) }
+    invariant every loss in losses { explains_loss(loss, offer, added, after) }
     invariant are_the_gains(gains, offer.awards[..at], added, before, after)
     invariant gains.sum(gain => gain.gained)
         - losses.sum(loss => loss.lost)
@@ -111,7 +116,7 @@ pub fn compare(offer: Offer, added: Award, before: Package, after: Package) -> A
     was = before.paid_by(award.name)
     now = after.paid_by(award.name)
     if now < was {
-      reason = reason_for(award, shortfalls) else panic("an award that shrank isn't paid in full")
+      reason = reasons.cause_of_loss(offer, after, at, added)
       losses.push(Loss { award: award.name, before: was, after: now, lost: was - now, reason })
     } else if now > was and award.name != added.name {
       gains.push(Gain { award: award.name, before: was, after: now, gained: now - was })
@@ -122,7 +127,7 @@ pub fn compare(offer: Offer, added: Award, before: Package, after: Package) -> A
   Addition {
     award: added.name,
     paid: after.paid_by(added.name),
-    reason: reason_for(added, shortfalls),
+    reason: reason_for(added, reasons.shortfalls(offer, after)),
     losses,
     gains,
     total_before: before.total(),

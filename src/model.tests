@@ -72,6 +72,10 @@ pub fn may_pay(award: Award, category: Str) -> Bool {
   award.pays_for.map(names => names.has(category)) else true
 }
 
+pub fn are_rivals(award: Award, other: Award) -> Bool {
+  award.excludes.has(other.name) or other.excludes.has(award.name)
+}
+
 fn may_be_paid(award: Award, cents: Int) -> Bool {
   if cents == 0 and not award.mandatory { return true }
   if award.reducible { cents >= award.minimum.units } else { cents == award.amount.units }

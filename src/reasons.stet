@@ -9,7 +9,8 @@ import ./packages {
 import ./terms { Award, Offer, Usd, have_distinct_names }
 
 // What stops an award from paying more while the others keep their amounts. If several things do,
-// this is an exclusion, or else the tighter limit, which is the need if they're equal.
+// this is an exclusion, or else the tighter limit, which is the need if they're equal. For a
+// loss, it's an exclusion only if that's by the new award, or it would fit without its rivals.
 pub type Reason = excluded(Exclusion) | need(NeedLimit) | costs(CostLimit)
 
 pub Reason is Json { tag = :member("type") }
@@ -45,15 +46,38 @@ pub spec fn is_true_reason(reason: Reason, offer: Offer, package: Package, at: I
 
   award = offer.awards[at]
   rivals = offer.awards.filter(other => are_rivals(award, other) and is_taken(package, other))
-  need_left = offer.need - total_of(package)
   match reason {
     :excluded(exclusion) =>
       not rivals.is_empty() and exclusion.by == rivals.map(rival => rival.name)
-    :need(limit) => rivals.is_empty()
-      and is_too_little(limit.room, limit.least, award, package)
-      and limit.room == need_left
-    :costs(limit) => rivals.is_empty()
-      and is_too_little(limit.room, limit.least, award, package)
+    else => rivals.is_empty() and is_true_limit(reason, offer, package, at)
+  }
+}
+
+// The same for an award that shrank when `added` came. Unless `added` is one of its rivals, a limit
+// may be given even though it has some.
+pub spec fn is_true_cause(
+  reason: Reason,
+  offer: Offer,
+  package: Package,
+  at: Int,
+  added: Award,
+) -> Bool {
+  require 0 <= at < offer.awards.size
+
+  is_true_reason(reason, offer, package, at)
+    or (not are_rivals(offer.awards[at], added) and is_true_limit(reason, offer, package, at))
+}
+
+spec fn is_true_limit(reason: Reason, offer: Offer, package: Package, at: Int) -> Bool {
+  require 0 <= at < offer.awards.size
+
+  award = offer.awards[at]
+  need_left = offer.need - total_of(package)
+  match reason {
+    :excluded(_) => false
+    :need(limit) =>
+      is_too_little(limit.room, limit.least, award, package) and limit.room == need_left
+    :costs(limit) => is_too_little(limit.room, limit.least, award, package)
       and limit.room < need_left
       and has_no_more_room(offer, shares_of(package, offer).amounts, at, limit.room)
       and limit.unpaid == offer.costs
@@ -109,14 +133,42 @@ pub fn shortfalls(offer: Offer, package: Package) -> List<Shortfall> {
 
     paid = amounts[at]
     if paid == award.amount { continue }
-    smallest_raise = max(award.least() - paid, cent)
-    reason = obstacle(offer, package, amounts, at, smallest_raise)
+    reason = obstacle(offer, package, amounts, at, smallest_raise(award, paid))
       else panic("no award can be raised in a best package")
     found.push(Shortfall { award: award.name, amount: award.amount, paid, reason })
   }
 
   found
 }
+
+// Why the award at `at` shrank when `added` came. Its other rivals aren't blamed if it wouldn't fit
+// without them either, since they only came in to fill the gap that it left.
+pub fn cause_of_loss(offer: Offer, package: Package, at: Size, added: Award) -> Reason {
+  proved require have_distinct_names(offer.awards), is_paid_by(package, offer.awards)
+  proved require at < offer.awards.size
+  claim is_true_cause(result, offer, package, at, added)
+
+  award = offer.awards[at]
+  amounts = package.amounts(offer)
+  raise = smallest_raise(award, amounts[at])
+  without_rivals = offer.awards.map(other => if award.conflicts_with(other) {
+    0
+  } else {
+    package.paid_by(other.name)
+  })
+
+  is_crowded_out =
+    not award.conflicts_with(added) and ledger.room_for(offer, without_rivals, at, raise) < raise
+  reason = if is_crowded_out {
+    tighter_limit(offer, package, amounts, at, raise)
+  } else {
+    obstacle(offer, package, amounts, at, raise)
+  }
+
+  reason else panic("no award can be raised in a best package")
+}
+
+fn smallest_raise(award: Award, paid: Usd) -> Usd { max(award.least() - paid, cent) }
 
 // The award is mandatory, and the reason is true when it's offered beside the mandatory awards
 // before it, and each of those pays its least.
@@ -168,13 +220,24 @@ fn obstacle(offer: Offer, package: Package, amounts: [Usd], at: Size, raise: Usd
   proved require raise <= max(least_of(offer.awards[at]) - amounts[at], cent)
   claim if result is some(reason) { is_true_reason(reason, offer, package, at) }
 
-  proof shares_add_up(package, offer.awards)
   award = offer.awards[at]
   rivals = offer.awards.filter(other => award.conflicts_with(other) and package.takes(other))
   if not rivals.is_empty() {
     return :excluded(Exclusion { by: rivals.map(rival => rival.name) })
   }
 
+  tighter_limit(offer, package, amounts, at, raise)
+}
+
+// The same, going only by the need and the award's costs.
+fn tighter_limit(offer: Offer, package: Package, amounts: [Usd], at: Size, raise: Usd) -> Reason? {
+  proved require have_distinct_names(offer.awards), is_paid_by(package, offer.awards)
+  proved require amounts == shares_of(package, offer).amounts, at < amounts.size
+  proved require raise <= max(least_of(offer.awards[at]) - amounts[at], cent)
+  claim if result is some(reason) { is_true_limit(reason, offer, package, at) }
+
+  proof shares_add_up(package, offer.awards)
+  award = offer.awards[at]
   room = ledger.room_for(offer, amounts, at, raise)
   if room >= raise { return none }
   if room == offer.need - package.total() { return :need(NeedLimit { room, least: award.least() }) }
