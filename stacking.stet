@@ -6,7 +6,7 @@ pub module
 import ./src/displacement { adds_up, is_true_addition }
 import ./src/ledger
 import ./src/packages {
-  follows_rules, is_best, more_awards_permit_nothing, optional_award_can_be_declined,
+  follows_rules, is_best, lacks_only, more_awards_permit_nothing, optional_award_can_be_declined,
   permits_nothing, shares_add_up, total_of,
 }
 import ./src/reasons { are_the_shortfalls, is_true_refusal }
@@ -107,7 +107,7 @@ pub proof fn one_more_award_never_lowers_the_total(fewer: Student, more: Student
   require more.need == fewer.need,
     more.costs == fewer.costs,
     0 <= at < awards.size <= Size.max_items()
-  require not awards[at].mandatory, awards.without(at) == fewer.awards + fewer.added
+  require not awards[at].mandatory, lacks_only(fewer.awards + fewer.added, awards, at)
 
   claim if optimize(fewer) returns plan {
     (if optimize(more) returns other { total_of(other.package) >= total_of(plan.package) })

@@ -452,3 +452,10 @@ test "a valid file gets a plan, or is told that there's no package" (seed: u64) 
 test "any file gets a plan or a refusal" (student: Student) {
   _ = optimize(student) catch _ { return }
 }
+
+test "the law about one more award applies when an earlier award excludes it" {
+  picky = Award { ..waiver, excludes: ["Elks", "Grant"] }
+  claim lacks_only([Award { ..waiver, excludes: ["Grant"] }, grant], [picky, elks, grant], 1)
+  claim lacks_only([waiver, grant], [waiver, grant, elks], 2)
+  claim not lacks_only([waiver, grant], [picky, elks, grant], 1)
+}

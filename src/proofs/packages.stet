@@ -44,6 +44,16 @@ proof fn part_is_permitted(package: Package, offer: Offer, larger: Offer) {
   prove total_of(kept) <= total_of(package)
 }
 
+// `fewer` is the awards without the one at `at`. The others' terms are the same, except that they
+// may leave out their exclusions of it, as a file without it has to.
+pub spec fn lacks_only(fewer: [Award], awards: [Award], at: Int) -> Bool {
+  0 <= at < awards.size and fewer.size == awards.size - 1 and every position, award in fewer {
+    same = awards[if position < at { position } else { position + 1 }]
+    award == Award { ..same, excludes: award.excludes }
+      and every name in same.excludes { name == awards[at].name or award.excludes.has(name) }
+  }
+}
+
 pub proof fn optional_award_can_be_declined(
   package: Package,
   offer: Offer,
@@ -51,9 +61,19 @@ pub proof fn optional_award_can_be_declined(
   at: Int,
 ) {
   require larger.need == offer.need, larger.costs == offer.costs, 0 <= at < larger.awards.size
-  require not larger.awards[at].mandatory, larger.awards.without(at) == offer.awards
+  require not larger.awards[at].mandatory, lacks_only(offer.awards, larger.awards, at)
   require have_distinct_names(larger.awards), follows_rules(package, offer)
   claim follows_rules(package, larger)
 
   prove share_of(package, larger.awards[at].name) == 0
+  prove every position, award in larger.awards {
+    if position != at {
+      same = offer.awards[if position < at { position } else { position - 1 }]
+      same == Award { ..award, excludes: same.excludes }
+        and is_taken(package, same) == is_taken(package, award)
+        and every name in award.excludes {
+          name == larger.awards[at].name or same.excludes.has(name)
+        }
+    }
+  }
 }
