@@ -4,6 +4,7 @@
 - **How far may a mandatory award be reduced?** The spec doesn't say. We take "mandatory" to mean that the student can't turn the award down, so its exclusions always apply. If it's also reducible, it's paid as fully as the best total allows when it arrives, which may be nothing. After that, other awards aren't displaced just to raise it. An office that needs a floor gives it a `minimum`.
 - **What if a mandatory award can't be paid at all,** say because it must be taken whole and is more than the need? Every package would break a rule, so we return none, even for the steps before it, and name the first mandatory award that doesn't fit and why.
 - **Worse off than what?** We compare with the package just before the mandatory award was added. So one that's listed in `awards`, or that blocks a better award added later, gets no warning, though the blocked award's reason is shown.
+- **How many awards can a student have?** The spec doesn't say, so any number is accepted, and a hard file of more than about 20 can take minutes or longer (README.md). A limit on the work would end such a run with an error, since a package that might not be the best could break rule 5 below.
 
 ## Rules that must always hold
 1. A student never gets more aid than their need.

@@ -36,7 +36,7 @@ Add it to a Stet program with `stet add DIR aid/stacking`, where DIR is this fol
 
 An optional added award changes nothing unless it raises the total. Otherwise, of the packages with the best total, it prefers the one that pays the most from mandatory awards, counting an earlier one only up to what it already paid. Next it prefers the one that displaces the least, then one that shrinks a reducible award over one that pushes out a whole award, and last the one that pays the most from mandatory awards in all.
 
-The search is exact, so its worst case is exponential. Random files of 25 awards took at most about a second, and most kinds were as quick with 100. But it can take far longer on 30 or more whole awards that have odd amounts, separate costs or dozens of exclusions.
+The search is exact, so its worst case is exponential. Random files of 25 awards took at most about a second, and most kinds were as quick with 100. But it's slow when many alike awards compete for a need that they can't quite fill. Files that were made to be hard took about a second with 20 awards, and up to 30 seconds with 25, and each further award can double that. There's no time limit.
 
 ## How sure it is
 
