@@ -386,6 +386,45 @@ test "an added award displaces only what it has to" (seed: u64) {
   }
 }
 
+test "ties go as README.md says, at the start and at each addition" (seed: u64) {
+  var rng = random.new(seed)
+  for _ in 0..10 {
+    var whole_offer = model.random_offer(edit rng, 5, steps: 3)
+    for edit award in whole_offer.awards {
+      award.mandatory = award.reducible and rng.below(3) > 0
+      if award.mandatory { award.minimum = 0 }
+    }
+
+    first = rng.below(5)
+    var held = List<Int>()
+    for count in first..=5 {
+      plan = plan_adding(whole_offer, first, count) else break
+      offer = Offer { ..whole_offer, awards: whole_offer.awards[..count] }
+      cents = cents_of(offer, plan.package)
+      best = model.permitted_amounts(offer).map(way => model.score(offer, held, way)).max()
+      expect best == model.score(offer, held, cents)
+      held = cents
+    }
+  }
+}
+
+test "a loss is blamed on a rival that's in its way, but not if it has no room anyway" {
+  rival = Award { name: "Rival", amount: 7000, excludes: ["Waiver"] }
+  dorm = Award { name: "Dorm", amount: 4000, pays_for: ["housing"] }
+  team = Award { name: "Team", amount: 3000, mandatory: true }
+  beaten = optimize(student_with([Award { ..waiver, amount: 5000 }, dorm, rival], [team]))
+  expect beaten.additions[0].losses.map(loss => (loss.award, loss.reason)) == [
+    ("Waiver", :excluded(Exclusion { by: ["Rival"] })),
+    ("Dorm", :need(NeedLimit { room: 0, least: 4000 })),
+  ]
+
+  flexible = Award { ..waiver, reducible: true }
+  state = Award { name: "State", amount: 8000, pays_for: ["tuition"], mandatory: true }
+  filler = Award { ..dorm, amount: 1000, excludes: ["Waiver"] }
+  crowded = optimize(student_with([flexible, filler], [state]))
+  expect crowded.additions[0].losses.map(loss => loss.reason) is [:costs(CostLimit { room: 0, .. })]
+}
+
 // Of an award that the new one doesn't exclude, an office that's told "it can't be combined with X"
 // will expect to get it back by turning X down.
 test "a loss is blamed on earlier rivals only if it would fit without them" (seed: u64) {
