@@ -274,13 +274,13 @@ fn without(take choices: List<Choice>, award: Size) -> List<Choice> {
   choices
 }
 
-// The order of preference that a Score implies.
-type Round = mandatory_held | due | whole_held | held | mandatory | rest
+// The order of preference that a Score implies. Each round goes through the awards in order, so
+// what's due from earlier ones comes before what's due from a new one.
+type Round = due | whole_held | held | mandatory | rest
 
 // The amount that the round tries to raise an award to.
 fn Round.goal(self, award: Award, held: Usd, due: Usd) -> Usd {
   match self {
-    :mandatory_held => if award.mandatory { held } else { 0 }
     :due => due
     :whole_held => if award.reducible { 0 } else { held }
     :held => held
